@@ -1,0 +1,51 @@
+// What a method's work costs. The page's only rounding is here, before the unit value or a weight
+// comes in. Rounding any later could make the winner flicker back and forth around a ruler mark.
+import ./assumptions { Assumptions }
+import ./bin { Bin }
+import ./methods { Method, Work }
+
+pub type Tenths = Decimal(1)
+
+// No bin reaches these limits. They show that a score can't overflow.
+pub data Estimate {
+  minutes: Tenths where 0 <= it <= 10_000_000_000,
+  pieces_at_risk: Tenths where 0 <= it <= 100_000_000,
+  packs_opened: Int where 0 <= it <= 10_000_000,
+}
+
+pub data Estimates { count: Estimate, weigh: Estimate, trust: Estimate }
+
+pub fn Estimates.new(bin: Bin, assumptions: Assumptions) -> Estimates {
+  Estimates {
+    count: estimate(Method.count.work(bin, assumptions), assumptions),
+    weigh: estimate(Method.weigh.work(bin, assumptions), assumptions),
+    trust: estimate(Method.trust.work(bin, assumptions), assumptions),
+  }
+}
+
+pub fn Estimates.get(self, method: Method) -> Estimate {
+  match method {
+    :count => @count
+    :weigh => @weigh
+    :trust => @trust
+  }
+}
+
+// Both figures round up, so that a small job or a small risk never shows as none.
+fn estimate(work: Work, assumptions: Assumptions) -> Estimate {
+  seconds = assumptions.seconds_per_piece * work.pieces_counted
+    + assumptions.seconds_to_open_pack * work.packs_opened
+    + assumptions.seconds_to_tally_pack * work.packs_tallied
+    + assumptions.seconds_to_set_up_scale * work.scale_setups
+    + assumptions.seconds_per_load * work.scale_loads
+  percent_of_a_piece = assumptions.hand_error * work.pieces_counted
+    + assumptions.weighing_error * work.pieces_weighed
+    + assumptions.pack_error * work.pieces_trusted
+
+  // The sums are in hundredths. A tenth is 6 seconds of a minute, and 10 percent of a piece.
+  Estimate {
+    minutes: Tenths.units(seconds.units.ceil_div(6 * 100)),
+    pieces_at_risk: Tenths.units(percent_of_a_piece.units.ceil_div(10 * 100)),
+    packs_opened: work.packs_opened,
+  }
+}
