@@ -1,0 +1,110 @@
+// Reads the numbers that people type, and writes those that the sheet shows, without rounding.
+import ./assumptions { Hundredths, Percent, Seconds }
+import ./bin { Dollars, Quantity, UnitValue, WholePercent }
+import ./scores { Figure }
+
+// How a field reads and writes one kind of number. The hint says what it accepts.
+pub data Format<T> { read: fn(Str) -> T?, write: fn(T) -> Text, hint: Text }
+
+pub fn quantity() -> Format<Quantity> {
+  Format {
+    read: read_quantity,
+    write: write_quantity,
+    hint: "Enter a whole number from 1 to 10,000,000.",
+  }
+}
+
+pub fn unit_value() -> Format<UnitValue> {
+  Format {
+    read: read_unit_value,
+    write: write_unit_value,
+    hint: "Enter $0.001 to $10,000, with up to 3 decimals.",
+  }
+}
+
+pub fn whole_percent() -> Format<WholePercent> {
+  Format {
+    read: read_whole_percent,
+    write: write_whole_percent,
+    hint: "Enter a whole number from 0 to 100.",
+  }
+}
+
+pub fn seconds() -> Format<Seconds> {
+  Format {
+    read: read_seconds,
+    write: write_seconds,
+    hint: "Enter 0 to 3,600, with up to 2 decimals.",
+  }
+}
+
+pub fn percent() -> Format<Percent> {
+  Format {
+    read: read_percent,
+    write: write_percent,
+    hint: "Enter 0 to 100, with up to 2 decimals.",
+  }
+}
+
+fn read_quantity(text: Str) -> Quantity? { Quantity.of(try (try plain_digits(text)).to_int()) }
+
+fn read_unit_value(text: Str) -> UnitValue? {
+  digits = try plain_digits(text.trim().strip_prefix("$") else text)
+  UnitValue.of(try Dollars.read(digits))
+}
+
+fn read_whole_percent(text: Str) -> WholePercent? {
+  digits = try plain_digits(text.trim().strip_suffix("%") else text)
+  WholePercent.of(try digits.to_int())
+}
+
+fn read_seconds(text: Str) -> Seconds? { Seconds.of(try Hundredths.read(try plain_digits(text))) }
+
+fn read_percent(text: Str) -> Percent? {
+  digits = try plain_digits(text.trim().strip_suffix("%") else text)
+  Percent.of(try Hundredths.read(digits))
+}
+
+// Tidies "2,400", ".5" and "3." for reading. A comma that doesn't mark thousands is refused, since
+// whoever types "0,04" doesn't mean 4.
+fn plain_digits(text: Str) -> Text? {
+  (whole, after_point) = text.trim().cut('.')
+  (digits, fraction) = (whole.replace(",", ""), after_point else "")
+  if whole.has(',') and (whole.starts_with("0") or digits.to_int()?.with_commas() != whole) {
+    return none
+  }
+
+  if fraction.is_empty() {
+    digits
+  } else if digits.is_empty() {
+    "0.{fraction}"
+  } else {
+    "{digits}.{fraction}"
+  }
+}
+
+fn write_quantity(number: Quantity) -> Text { number.with_commas() }
+fn write_unit_value(value: UnitValue) -> Text { exact(Figure.units(value.units * 10)) }
+fn write_whole_percent(number: WholePercent) -> Text { "{number}" }
+fn write_seconds(number: Seconds) -> Text { short(number) }
+fn write_percent(number: Percent) -> Text { short(number) }
+
+pub fn short(number: Hundredths) -> Text { number.text().without_trailing_zeros().with_commas() }
+
+pub fn price(value: UnitValue) -> Text { "${write_unit_value(value)}" }
+
+pub type Places = Int where 2 <= it <= 4
+
+// Returns the fewest decimal places that show all of these figures exactly.
+pub fn places_for(figures: [Figure]) -> Places {
+  if figures.all(figure => figure.units % 100 == 0) { return 2 }
+  if figures.all(figure => figure.units % 10 == 0) { 3 } else { 4 }
+}
+
+// Writes at least `places` decimals, so that a column lines up, and more if the figure has them.
+pub fn exact(figure: Figure, places: Places = 2) -> Text {
+  var text = figure.text()
+  spare_zeros = 4 - max(places, places_for([figure]))
+  text.truncate(text.size - spare_zeros)
+  text.with_commas()
+}

@@ -1,0 +1,40 @@
+test "numbers are read as people write them" {
+  expect read_quantity(" 2,400 ") == 2400
+  expect read_unit_value("$1,250.5") == 1250.5
+  expect read_unit_value(".004") == 0.004
+  expect read_unit_value("3.") == 3
+  expect read_whole_percent("90 %") == 90
+  expect read_percent("0.25%") == 0.25
+  expect read_seconds("0") == 0
+}
+
+test "a unit value is refused sooner than guessed at" {
+  text =
+    each("", ".", "$", "abc", "0", "-1", "0.0004", "10000.001", "0,04", "0,040", "1,5", "1.2.3")
+  expect read_unit_value(text) is none
+}
+
+test "other numbers have to be in range too" {
+  expect read_quantity(each("0", "2.5", "10,000,001", "99999999999999999999999")) is none
+  expect read_whole_percent("101") is none and read_percent("100.01") is none
+  expect read_seconds("3601") is none
+}
+
+test "a field reads back what it wrote" (
+  count: Quantity,
+  value: UnitValue,
+  time: Seconds,
+  share: Percent,
+) {
+  expect read_quantity(write_quantity(count)) == count
+  expect read_unit_value(price(value)) == value
+  expect read_seconds(write_seconds(time)) == time
+  expect read_percent(write_percent(share)) == share
+}
+
+test "a figure is never rounded as it's written" (figure: Figure, places: Places) {
+  expect Figure.read(exact(figure, places).replace(",", "")) == figure
+}
+
+expect [price(0.04), price(0.157), price(10_000)] == ["$0.04", "$0.157", "$10,000.00"]
+expect exact(1200.5, places: 3) == "1,200.500"
