@@ -22,6 +22,14 @@ pub fn Weights.get(self, criterion: Criterion) -> Weight {
   }
 }
 
+pub fn Weights.set(edit self, criterion: Criterion, weight: Weight) {
+  match criterion {
+    :minutes => @minutes = weight
+    :money => @money = weight
+    :packs => @packs = weight
+  }
+}
+
 // Four places hold tenths of a piece times tenths of a cent, so nothing here is rounded.
 pub type Figure = Decimal(4)
 

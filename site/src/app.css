@@ -1,0 +1,41 @@
+.board {
+  position: relative;
+  max-width: 74rem;
+  margin: 1.75rem auto 3rem;
+  padding: 2rem 1.25rem 1.75rem;
+  border-radius: 1rem;
+  background: repeating-linear-gradient(93deg, #0000 0 5px, #00000008 5px 7px), #8f6a43;
+  box-shadow: inset 0 1px 0 #fff4, 0 1.5rem 3rem #0007;
+  color: var(--ink);
+}
+
+.clip {
+  position: absolute;
+  top: -0.9rem;
+  left: calc(50% - 7rem);
+  width: 14rem;
+  height: 2.3rem;
+  border-radius: 0.9rem 0.9rem 0.3rem 0.3rem;
+  background:
+    radial-gradient(circle at 1.5rem 50%, #f4f5f4 2px, #5d6562 5px, #0000 6px),
+    radial-gradient(circle at 12.5rem 50%, #f4f5f4 2px, #5d6562 5px, #0000 6px),
+    linear-gradient(#eef0ef, #a9b0ad 55%, #d5d9d7 80%, #7d8582);
+  box-shadow: 0 3px 5px #0007;
+}
+
+header {
+  display: flex;
+  align-items: center;
+  justify-content: space-between;
+  gap: 1rem;
+}
+
+h1 { font-size: clamp(1.5rem, 5vw, 2.25rem); line-height: 1.1 }
+
+.form-number { flex: none; font-size: 0.8125rem; line-height: 1.25; text-align: right }
+.form-number b { display: block; color: var(--red); font-size: 1.25rem }
+
+@media screen and (max-width: 50rem) {
+  .board { margin-bottom: 0; padding-inline: 0.35rem }
+  .form-number { display: none }
+}

@@ -1,0 +1,23 @@
+.boxes {
+  display: grid;
+  grid-template-columns: 28% 1.15fr 1.1fr 1fr 0.85fr;
+  border: var(--thick-rule);
+}
+
+label {
+  gap: 0;
+  min-width: 0;
+  padding: 0.4rem 0.75rem 0.55rem;
+  font-size: clamp(1.05rem, 1.8vw, 1.35rem);
+}
+
+label + label { border-left: var(--thin-rule) }
+
+.printed { font-size: 0.8125rem }
+
+@media screen and (max-width: 50rem) {
+  .boxes { grid-template-columns: 1fr 1fr }
+  label:first-child { grid-column: 1 / -1 }
+  label + label { border-top: var(--thin-rule) }
+  label:nth-child(even) { border-left: 0 }
+}

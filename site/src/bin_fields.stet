@@ -1,0 +1,60 @@
+// The boxes along the top of the sheet.
+import ./bin { Bin }
+import ./number_field { NumberField }
+import ./numbers
+import ./state
+
+pub view BinFields() {
+  <div class="boxes">
+    <label>
+      <span class="printed">"Item"</span>
+      <input
+        class="typed"
+        autocomplete="off"
+        value={state.bin.name}
+        on.input={state.set_bin(Bin { ..state.bin, name: value })}
+      />
+    </label>
+    <label>
+      <span class="printed">"Rough quantity"</span>
+      <NumberField
+        label="Rough quantity"
+        suffix="pieces"
+        number={state.bin.quantity}
+        format={numbers.quantity()}
+        on.enter={state.set_bin(Bin { ..state.bin, quantity: value })}
+      />
+    </label>
+    <label>
+      <span class="printed">"Unit value"</span>
+      <NumberField
+        label="Unit value"
+        prefix="$"
+        suffix="each"
+        number={state.bin.unit_value}
+        format={numbers.unit_value()}
+        on.enter={state.set_bin(Bin { ..state.bin, unit_value: value })}
+      />
+    </label>
+    <label>
+      <span class="printed">"Pack size"</span>
+      <NumberField
+        label="Pack size"
+        suffix="pieces"
+        number={state.bin.pack_size}
+        format={numbers.quantity()}
+        on.enter={state.set_bin(Bin { ..state.bin, pack_size: value })}
+      />
+    </label>
+    <label>
+      <span class="printed">"Still sealed"</span>
+      <NumberField
+        label="Still sealed"
+        suffix="% or so"
+        number={state.bin.sealed_percent}
+        format={numbers.whole_percent()}
+        on.enter={state.set_bin(Bin { ..state.bin, sealed_percent: value })}
+      />
+    </label>
+  </div>
+}

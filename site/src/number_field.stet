@@ -1,0 +1,55 @@
+import widgets/toasts
+import ./numbers { Format }
+
+// Sends each number as it's typed. While the text isn't valid, the sheet goes back to the value
+// from before the edit, so that rubbing out "2,400" doesn't leave it at 2.
+pub view NumberField<T: Owned + Copy + Equal>(
+  label: Str,
+  number: T,
+  format: Format<T>,
+  on.enter: T,
+  prefix: Str = "",
+  suffix: Str = "",
+) {
+  var draft: Text? = none
+  var before_edit = number
+
+  live read = format.read
+  live write = format.write
+  live is_invalid = @draft is some(text) and @read(text) is none
+
+  fn type_in(text: Str) {
+    if @draft is none { @before_edit = number }
+    @draft = text
+    on.enter(@read(text) else @before_edit)
+  }
+
+  fn finish() {
+    if @is_invalid {
+      toasts.show("{label} is still {prefix}{@write(number)}. {format.hint}", kind: :warning)
+    }
+
+    @draft = none
+  }
+
+  <span class="entry">
+    if not prefix.is_empty() { <span class="typed">{prefix}</span> }
+    <input
+      class="typed"
+      inputmode="decimal"
+      autocomplete="off"
+      aria-label={label}
+      aria-invalid={@is_invalid}
+      value={@draft else @write(number)}
+      on.input={type_in(value)}
+      on.blur={finish()}
+      on.keydown.enter={finish()}
+    />
+    <small>{suffix}</small>
+    if @is_invalid {
+      <span class="problem" role="alert">
+        "{format.hint} Still using {prefix}{@write(number)}."
+      </span>
+    }
+  </span>
+}
