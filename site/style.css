@@ -18,10 +18,8 @@
   --radius: 2px;
 }
 
-body {
-  background: #26332f radial-gradient(120rem 60rem at 50% 0, #42554e, transparent) no-repeat;
-  color: var(--ink);
-}
+html { background: #26332f radial-gradient(120rem 60rem at 50% 0, #42554e, transparent) no-repeat }
+body { background: none }
 
 [data-method="count"] { --method: #6a4a9e }
 [data-method="weigh"] { --method: #a35a00 }

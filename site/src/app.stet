@@ -1,5 +1,6 @@
 import widgets/toasts
 import ./bin_fields { BinFields }
+import ./comparison { Comparison }
 
 view Page() {
   <main class="board light">
@@ -7,6 +8,7 @@ view Page() {
     <div class="paper">
       <Masthead/>
       <BinFields/>
+      <Comparison/>
     </div>
     <toasts.ToastList/>
   </main>

@@ -5,7 +5,7 @@
 }
 
 label {
-  gap: 0;
+  display: block;
   min-width: 0;
   padding: 0.4rem 0.75rem 0.55rem;
   font-size: clamp(1.05rem, 1.8vw, 1.35rem);
@@ -13,7 +13,7 @@ label {
 
 label + label { border-left: var(--thin-rule) }
 
-.printed { font-size: 0.8125rem }
+.printed { display: block; font-size: 0.8125rem }
 
 @media screen and (max-width: 50rem) {
   .boxes { grid-template-columns: 1fr 1fr }

@@ -1,0 +1,132 @@
+// The three columns, with a weight at the start of each row and the stamp at the foot.
+import ./methods { Method }
+import ./numbers
+import ./scores { Criterion, Figure }
+import ./state
+import ./wording
+
+fn part(method: Method, criterion: Criterion) -> Figure {
+  state.contest.part(method, criterion, state.bin.unit_value)
+}
+
+fn score(method: Method) -> Figure { state.contest.score(method, state.bin.unit_value) }
+
+live ranked_scores = Method.all.map(method => score(method)).sorted()
+
+live places = numbers.places_for(
+  Method.all.flat_map(method => Criterion.all.map(criterion => part(method, criterion)))
+)
+
+// Every bar is to one scale, on which the worst score fills its column.
+fn bar_percent(points: Figure) -> F64 {
+  if points == 0 { 0.0 } else { 100.0 * F64(points) / F64(@ranked_scores[2]) }
+}
+
+pub view Comparison() {
+  <table aria-label="Ways to count this bin">
+    <thead>
+      <tr>
+        <td class="corner">
+          <h2>"What matters"</h2>
+          <small>"Set the points that each one costs, from 0 to 10. At 0 it's ignored."</small>
+        </td>
+        for method in Method.all {
+          <th scope="col" data-method={method.name}>
+            <span class="printed">{method.title}</span>
+            <small class="instructions">
+              {wording.instructions(method.work(state.bin, state.assumptions))}
+            </small>
+          </th>
+        }
+      </tr>
+    </thead>
+    <tbody>
+      for criterion in Criterion.all {
+        <tr class.ignored={state.weights.get(criterion) == 0}>
+          <th scope="row"><WeightSlider criterion={criterion}/></th>
+          for method in Method.all { <Part method={method} criterion={criterion}/> }
+        </tr>
+      }
+    </tbody>
+    <tfoot>
+      <tr>
+        <th scope="row">
+          <span class="printed">"Score"</span>
+          <small>"The three parts, added up. The lowest wins."</small>
+        </th>
+        for method in Method.all { <Score method={method}/> }
+      </tr>
+    </tfoot>
+  </table>
+  <p class="sr-only verdict" role="status">{wording.verdict(state.winners)}</p>
+}
+
+view WeightSlider(criterion: Criterion) {
+  live weight = state.weights.get(criterion)
+
+  <label class="weight">
+    <span class="printed">{criterion.title}</span>
+    <small><b class="typed">"{@weight}"</b> " per {criterion.unit}"</small>
+    <input
+      type="range"
+      min="0"
+      max="10"
+      aria-label="Weight of {criterion.title.lower_ascii()}"
+      value={@weight}
+      on.input={state.set_weight(criterion, value)}
+    />
+  </label>
+}
+
+view Part(method: Method, criterion: Criterion) {
+  live points = part(method, criterion)
+
+  <td data-method={method.name}>
+    <div class="line">
+      <span class="working">
+        <Measure method={method} criterion={criterion}/>
+        " " <span class="times">"× {state.weights.get(criterion)}"</span>
+      </span>
+      <span class="typed part">{numbers.exact(@points, places: @places)}</span>
+    </div>
+    <div class="bar" style.width="{bar_percent(@points)}%"></div>
+  </td>
+}
+
+view Measure(method: Method, criterion: Criterion) {
+  live estimate = state.contest.estimates.get(method)
+  live value = state.bin.unit_value
+
+  match criterion {
+    :minutes => "{@estimate.minutes.text().with_commas()} min"
+    :money => {
+      <small>
+        "{@estimate.pieces_at_risk.text().with_commas()} pieces at {numbers.price(@value)} = "
+      </small>
+      "${numbers.exact(state.contest.measure(method, :money, @value))}"
+    }
+    :packs => "{@estimate.packs_opened.with_noun("pack")}"
+  }
+}
+
+view Score(method: Method) {
+  live points = score(method)
+
+  <td data-method={method.name}>
+    <div class="typed score">{numbers.exact(@points, places: @places)}</div>
+    <div class="bar" style.width="{bar_percent(@points)}%"></div>
+    <div class="outcome">
+      if state.winners.has(method) {
+        <Stamp key={state.winners.is_tie()}/>
+      } else {
+        <small>"{numbers.exact(@points - @ranked_scores[0], places: @places)} points worse"</small>
+      }
+    </div>
+  </td>
+}
+
+view Stamp() {
+  <strong class="stamp printed" class.tie={state.winners.is_tie()}>
+    if state.winners.is_tie() { "Tie" } else { "Count this way" }
+  </strong>
+}
