@@ -8,6 +8,8 @@ pub data Band { from: UnitValue, to: UnitValue, winners: Winners }
 
 pub fn Band.has(self, value: UnitValue) -> Bool { @from <= value <= @to }
 
+pub fn Band.is_tie_at_one_value(self) -> Bool { @from == @to and @winners.is_tie() }
+
 spec fn tells_the_truth(band: Band, contest: Contest) -> Bool {
   band.from <= band.to and every value: UnitValue {
     if band.has(value) { contest.winners(value) == band.winners }
