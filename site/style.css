@@ -46,6 +46,15 @@ h2 { font-size: 1.25rem }
 h3 { font-size: 1rem }
 p { margin: 0 }
 
+.heading {
+  display: flex;
+  flex-wrap: wrap;
+  align-items: baseline;
+  justify-content: space-between;
+  gap: 0.25rem 1rem;
+  margin-block: 0.25rem -0.5rem;
+}
+
 small, .note {
   color: var(--faint-ink);
   font-size: 0.8125rem;

@@ -23,7 +23,7 @@
   box-shadow: 0 3px 5px #0007;
 }
 
-header {
+.masthead {
   display: flex;
   align-items: center;
   justify-content: space-between;

@@ -33,7 +33,7 @@ pub view BinFields() {
         suffix="each"
         number={state.bin.unit_value}
         format={numbers.unit_value()}
-        on.enter={state.set_bin(Bin { ..state.bin, unit_value: value })}
+        on.enter={state.set_unit_value(value)}
       />
     </label>
     <label>

@@ -2,10 +2,10 @@
 import ./assumptions { Assumptions }
 import ./bin { Bin }
 
-pub table Method | title: Str {
-  count          | "Count every piece"
-  weigh          | "Weigh against a sample"
-  trust          | "Trust sealed packs"
+pub table Method | title: Str               | short_title: Str {
+  count          | "Count every piece"      | "Count all"
+  weigh          | "Weigh against a sample" | "Weigh"
+  trust          | "Trust sealed packs"     | "Trust packs"
 }
 
 pub data Work {

@@ -1,5 +1,8 @@
 // The sheet's sentences.
+import ./bands { Band }
+import ./bin { UnitValue }
 import ./methods { Work }
+import ./numbers
 import ./scores { Winners }
 
 // Tells the crew what to do, leaving out any step that has nothing in it.
@@ -24,4 +27,25 @@ pub fn instructions(work: Work) -> Text {
 pub fn verdict(winners: Winners) -> Text {
   titles = winners.methods().map(method => method.title).join(" or ")
   if winners.is_tie() { "Tie: {titles.lower_ascii()}" } else { titles }
+}
+
+pub fn short_verdict(winners: Winners) -> Text {
+  titles = winners.methods().map(method => method.short_title).join(" / ")
+  if winners.is_tie() { "Tie: {titles}" } else { titles }
+}
+
+pub fn mark(band: Band) -> Text {
+  price = numbers.price(band.from)
+  if band.is_tie_at_one_value() { return "Tie at {price}" }
+  if band.winners.is_tie() {
+    "Tie from {price}"
+  } else {
+    "{short_verdict(band.winners)} from {price}"
+  }
+}
+
+// Labels a power of ten.
+pub fn tick(value: UnitValue) -> Text {
+  if value < 0.01 { return "0.1¢" }
+  if value < 1 { "{value.units / 10}¢" } else { "${(value.units / 1000).with_commas()}" }
 }

@@ -1,0 +1,92 @@
+// The ruler of unit values. It's also a slider that sets the bin's own.
+import ./numbers
+import ./scale { Stretch }
+import ./state
+import ./wording
+
+const steps_per_percent = 14.0
+
+live stretches = scale.lay_out(state.bands)
+live cursor = scale.position(state.bin.unit_value)
+
+pub view Ruler() {
+  <div class="ruler">
+    <Marks/>
+    <div class="wood">
+      <Ticks/>
+      for i, stretch in @stretches key i { <Band stretch={stretch}/> }
+      <Slider/>
+      <div class="cursor" style.left="{@cursor}%">
+        <span class="typed" class.near-start={@cursor < 15.0} class.near-end={@cursor > 80.0}>
+          "This bin {numbers.price(state.bin.unit_value)}"
+        </span>
+      </div>
+    </div>
+  </div>
+}
+
+// Flags point toward the middle, and one that could cross the other flies higher.
+view Marks() {
+  live marked = @stretches.filter(stretch => stretch.has_mark)
+  live tall_index = if @marked.all(stretch => stretch.left > 50.0) { 1 } else { 0 }
+
+  for i, stretch in @marked key i {
+    <div
+      class="mark"
+      class.tall={i == @tall_index}
+      class.leftward={stretch.left > 50.0}
+      style.left="{stretch.left}%"
+    >
+      <span>{wording.mark(stretch.band)}</span>
+    </div>
+  }
+  if @marked.is_empty() {
+    <p class="no-marks note">"The result is the same all along this ruler."</p>
+  }
+}
+
+view Ticks() {
+  <div aria-hidden="true">
+    for tick in scale.ticks() {
+      <div
+        class="tick"
+        class.numbered={tick.is_numbered}
+        style.left="{scale.position(tick.value)}%"
+      >
+        if tick.is_numbered { <span>{wording.tick(tick.value)}</span> }
+      </div>
+    }
+  </div>
+}
+
+// A tie has a stripe for each of its methods.
+view Band(stretch: Stretch) {
+  <div class="band" style.left="{stretch.left}%" style.width="{stretch.right - stretch.left}%">
+    for method in stretch.band.winners.methods() {
+      <div class="stripe" data-method={method.name}></div>
+    }
+    <span class="printed">{wording.short_verdict(stretch.band.winners)}</span>
+  </div>
+}
+
+// The keys are handled here because, at the cheap end, many of the slider's steps are one value.
+view Slider() {
+  <input
+    type="range"
+    min="0"
+    max={100.0 * steps_per_percent}
+    aria-label="Ruler of unit values"
+    aria-valuetext={numbers.price(state.bin.unit_value)}
+    value={(@cursor * steps_per_percent).round()}
+    on.input={state.set_unit_value(scale.value_at(value / steps_per_percent))}
+    on.keydown={
+      next = match event.key {
+        "ArrowRight" | "ArrowUp" => scale.stop_above(state.bin.unit_value, state.bands)
+        "ArrowLeft" | "ArrowDown" => scale.stop_below(state.bin.unit_value, state.bands)
+        else => return
+      }
+      event.prevent_default()
+      state.set_unit_value(next)
+    }
+  />
+}
