@@ -49,10 +49,10 @@ p { margin: 0 }
 .heading {
   display: flex;
   flex-wrap: wrap;
-  align-items: baseline;
+  align-items: center;
   justify-content: space-between;
   gap: 0.25rem 1rem;
-  margin-block: 0.25rem -0.5rem;
+  margin-bottom: -0.5rem;
 }
 
 small, .note {
@@ -84,6 +84,19 @@ input.typed {
 
 input.typed:hover { background: #fff3b866 }
 input.typed:focus { outline: 0; background: #fff3b8; box-shadow: 0 2px 0 var(--pen) }
+
+button.small {
+  border: 1px solid var(--ink);
+  background: none;
+  box-shadow: none;
+  color: var(--ink);
+  font: 700 0.8125rem var(--font-heading);
+  letter-spacing: 0.05em;
+  text-transform: uppercase;
+  white-space: nowrap;
+}
+
+button.small:hover:enabled { background: var(--tint) }
 
 @media screen and (max-width: 50rem) {
   .paper { padding: 1.25rem 0.75rem }

@@ -1,4 +1,5 @@
 import widgets/toasts
+import ./aisle_rule { AisleRule }
 import ./bin_fields { BinFields }
 import ./comparison { Comparison }
 import ./ruler { Ruler }
@@ -10,11 +11,8 @@ view Page() {
       <Masthead/>
       <BinFields/>
       <Comparison/>
-      <header class="heading">
-        <h2>"When is a slower way worth it?"</h2>
-        <p class="note">"Slide along the ruler to try another unit value."</p>
-      </header>
       <Ruler/>
+      <AisleRule/>
     </div>
     <toasts.ToastList/>
   </main>

@@ -12,7 +12,7 @@ pub view BinFields() {
         class="typed"
         autocomplete="off"
         value={state.bin.name}
-        on.input={state.set_bin(Bin { ..state.bin, name: value })}
+        on.input={state.set_bin(Bin { ..state.written_bin, name: value })}
       />
     </label>
     <label>
@@ -22,7 +22,7 @@ pub view BinFields() {
         suffix="pieces"
         number={state.bin.quantity}
         format={numbers.quantity()}
-        on.enter={state.set_bin(Bin { ..state.bin, quantity: value })}
+        on.enter={state.set_bin(Bin { ..state.written_bin, quantity: value })}
       />
     </label>
     <label>
@@ -43,7 +43,7 @@ pub view BinFields() {
         suffix="pieces"
         number={state.bin.pack_size}
         format={numbers.quantity()}
-        on.enter={state.set_bin(Bin { ..state.bin, pack_size: value })}
+        on.enter={state.set_bin(Bin { ..state.written_bin, pack_size: value })}
       />
     </label>
     <label>
@@ -53,7 +53,7 @@ pub view BinFields() {
         suffix="% or so"
         number={state.bin.sealed_percent}
         format={numbers.whole_percent()}
-        on.enter={state.set_bin(Bin { ..state.bin, sealed_percent: value })}
+        on.enter={state.set_bin(Bin { ..state.written_bin, sealed_percent: value })}
       />
     </label>
   </div>

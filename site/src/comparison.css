@@ -1,5 +1,6 @@
 table {
   width: 100%;
+  margin: 0;
   border: var(--thick-rule);
   border-collapse: collapse;
   table-layout: fixed;

@@ -1,3 +1,6 @@
+/* Its height is fixed, so that the ruler doesn't move under the pointer when the buttons appear. */
+.trial { display: flex; flex: 1 0 18rem; align-items: center; justify-content: end; gap: 0.5rem; height: 2rem }
+
 .ruler {
   position: relative;
   margin: 0 1.5rem 2.25rem;
@@ -142,5 +145,6 @@ input::-moz-range-thumb { width: 40px; height: 6.5rem; border: 0 }
 input:focus-visible + .cursor { outline: 2px solid var(--pen); outline-offset: 2px }
 
 @media screen and (max-width: 50rem) {
+  .trial { justify-content: start }
   .tick span, .mark span { font-size: 0.75rem }
 }

@@ -1,4 +1,5 @@
-// The ruler of unit values. It's also a slider that sets the bin's own.
+// The ruler of unit values. It's also a slider for trying them.
+import ./bin { UnitValue }
 import ./numbers
 import ./scale { Stretch }
 import ./state
@@ -10,6 +11,7 @@ live stretches = scale.lay_out(state.bands)
 live cursor = scale.position(state.bin.unit_value)
 
 pub view Ruler() {
+  <Heading/>
   <div class="ruler">
     <Marks/>
     <div class="wood">
@@ -18,11 +20,35 @@ pub view Ruler() {
       <Slider/>
       <div class="cursor" style.left="{@cursor}%">
         <span class="typed" class.near-start={@cursor < 15.0} class.near-end={@cursor > 80.0}>
-          "This bin {numbers.price(state.bin.unit_value)}"
+          if state.is_trying { "Trying " } else { "This bin " }
+          {numbers.price(state.bin.unit_value)}
         </span>
       </div>
     </div>
   </div>
+}
+
+view Heading() {
+  fn settle_on(price: UnitValue) {
+    state.set_unit_value(price)
+    Window.focus("ruler")
+  }
+
+  <header class="heading">
+    <h2>"When is a slower way worth it?"</h2>
+    <div class="trial screen-only">
+      if state.is_trying {
+        <button class="small" on.click={settle_on(state.written_bin.unit_value)}>
+          "Back to {numbers.price(state.written_bin.unit_value)}"
+        </button>
+        <button class="small" on.click={settle_on(state.bin.unit_value)}>
+          "Keep {numbers.price(state.bin.unit_value)}"
+        </button>
+      } else {
+        <p class="note">"Slide along the ruler to try another unit value."</p>
+      }
+    </div>
+  </header>
 }
 
 // Flags point toward the middle, and one that could cross the other flies higher.
@@ -72,13 +98,14 @@ view Band(stretch: Stretch) {
 // The keys are handled here because, at the cheap end, many of the slider's steps are one value.
 view Slider() {
   <input
+    id="ruler"
     type="range"
     min="0"
     max={100.0 * steps_per_percent}
     aria-label="Ruler of unit values"
     aria-valuetext={numbers.price(state.bin.unit_value)}
     value={(@cursor * steps_per_percent).round()}
-    on.input={state.set_unit_value(scale.value_at(value / steps_per_percent))}
+    on.input={state.try_value(scale.value_at(value / steps_per_percent))}
     on.keydown={
       next = match event.key {
         "ArrowRight" | "ArrowUp" => scale.stop_above(state.bin.unit_value, state.bands)
@@ -86,7 +113,7 @@ view Slider() {
         else => return
       }
       event.prevent_default()
-      state.set_unit_value(next)
+      state.try_value(next)
     }
   />
 }

@@ -49,7 +49,7 @@ test "the arrow keys step across a mark" {
   }
 
   tab.press("left")
-  expect tab.texts(css(".cursor")) == ["This bin $0.157"]
+  expect tab.texts(css(".cursor")) == ["Trying $0.157"]
 }
 
 test "marks are drawn to scale, and a drag sets the value under the pointer" {
@@ -70,5 +70,5 @@ test "marks are drawn to scale, and a drag sets the value under the pointer" {
   }
 
   tab.pointer_up()
-  expect tab.texts(css(".cursor")) == ["This bin $10,000.00"]
+  expect tab.texts(css(".cursor")) == ["Trying $10,000.00"]
 }

@@ -1,6 +1,7 @@
 // The sheet's sentences.
 import ./bands { Band }
-import ./bin { UnitValue }
+import ./bin { Bin, UnitValue }
+import ./estimates { Estimate }
 import ./methods { Work }
 import ./numbers
 import ./scores { Winners }
@@ -48,4 +49,19 @@ pub fn mark(band: Band) -> Text {
 pub fn tick(value: UnitValue) -> Text {
   if value < 0.01 { return "0.1¢" }
   if value < 1 { "{value.units / 10}¢" } else { "${(value.units / 1000).with_commas()}" }
+}
+
+pub fn similar_bins(bin: Bin) -> Text {
+  packing = if bin.sealed_packs() == 0 {
+    ", all loose"
+  } else {
+    " in packs of {bin.pack_size.with_commas()}, with some {bin.sealed_percent}% still sealed"
+  }
+
+  "For any bin of about {bin.quantity.with_noun("piece")}{packing}, go by the unit value."
+}
+
+pub fn cost(estimate: Estimate) -> Text {
+  (minutes, pieces) = (estimate.minutes.text(), estimate.pieces_at_risk.text())
+  "{minutes.with_commas()} min, about {pieces.with_commas()} pieces off"
 }

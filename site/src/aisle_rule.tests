@@ -1,0 +1,69 @@
+import test_tabs { css, open_tab }
+import ./bin { Quantity, WholePercent }
+import ./scores { Weights }
+
+with test_tabs
+
+test "the washers give a rule in three lines" {
+  tab = open_tab("/")
+  expect tab.texts(css(".scope")) == [
+    "For any bin of about 2,400 pieces in packs of 100, with some 90% still sealed, go by the unit value.",
+  ]
+  expect tab.texts(css(".range"))
+    == ["$0.001 to $0.156", "$0.157 to $2.422", "$2.423 to $10,000.00"]
+  expect tab.texts(css(".way"))
+    == ["Trust sealed packs", "Weigh against a sample", "Count every piece"]
+  expect tab.texts(css("[aria-current=true] .cost")) == ["5.1 min, about 42.6 pieces off"]
+}
+
+test "the rule names a tie, and a method that never wins" {
+  tab = open_tab("/")
+  tab.type("Rough quantity", "60")
+  expect tab.texts(css(".scope"))
+    == ["For any bin of about 60 pieces, all loose, go by the unit value."]
+  expect tab.texts(css(".range")) == ["$0.001 to $10,000.00", "Nowhere on the ruler"]
+  expect tab.texts(css(".way"))
+    == ["Tie: count every piece or trust sealed packs", "Weigh against a sample"]
+}
+
+test "values can be tried without losing the bin's own" {
+  tab = open_tab("/")
+  tab.click("Try $0.157")
+  tab.press_in("Ruler of unit values", "right")
+  expect tab.value("Unit value") == "0.20"
+  tab.click("Back to $0.04")
+  expect tab.value("Unit value") == "0.04" and tab.texts(css(".cursor")) == ["This bin $0.04"]
+}
+
+test "keeping a tried value, or typing another, makes it the bin's own" {
+  tab = open_tab("/")
+  tab.click("Try $2.423")
+  tab.click("Keep $2.423")
+  expect tab.texts(css(".cursor")) == ["This bin $2.423"]
+  tab.click("Try $0.157")
+  tab.type("Unit value", "7")
+  expect tab.texts(css(".cursor")) == ["This bin $7.00"]
+}
+
+test "typing any price in the rule gives the winner beside it" (
+  quantity: Quantity,
+  sealed: WholePercent,
+  weights: Weights,
+) {
+  set_time_limit(120s)
+  tab = open_tab("/")
+  tab.type("Rough quantity", "{quantity}")
+  tab.type("Still sealed", "{sealed}")
+  tab.type("Weight of minutes spent", "{weights.minutes}")
+  tab.type("Weight of money at risk", "{weights.money}")
+  tab.type("Weight of packs opened", "{weights.packs}")
+
+  ways = tab.texts(css(".way"))
+  for i, range in tab.texts(css(".range")) {
+    for word in range.words() {
+      if not word.starts_with("$") { continue }
+      tab.type("Unit value", word)
+      expect tab.texts(css(".verdict")) == [ways[i]]
+    }
+  }
+}
