@@ -1,5 +1,8 @@
 .board {
   position: relative;
+  display: grid;
+  grid-template-columns: minmax(0, 1fr);
+  gap: 1.5rem;
   max-width: 74rem;
   margin: 1.75rem auto 3rem;
   padding: 2rem 1.25rem 1.75rem;

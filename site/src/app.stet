@@ -1,5 +1,6 @@
 import widgets/toasts
 import ./aisle_rule { AisleRule }
+import ./assumptions_sheet { AssumptionsSheet }
 import ./bin_fields { BinFields }
 import ./comparison { Comparison }
 import ./ruler { Ruler }
@@ -14,6 +15,7 @@ view Page() {
       <Ruler/>
       <AisleRule/>
     </div>
+    <AssumptionsSheet/>
     <toasts.ToastList/>
   </main>
 }

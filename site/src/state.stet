@@ -8,7 +8,7 @@ import ./scores { Contest, Criterion, Weight, Weights }
 
 pub var written_bin = samples.washers
 pub var weights = Weights {}
-pub live assumptions = Assumptions {}
+pub var assumptions = Assumptions {}
 
 // A value that's tried on the ruler shows all over the sheet, but doesn't replace the bin's own.
 var tried_value: UnitValue? = none
@@ -28,5 +28,7 @@ pub fn set_unit_value(unit_value: UnitValue) {
 }
 
 pub fn try_value(unit_value: UnitValue) { @tried_value = unit_value }
+
+pub fn assume(changed: Assumptions) { @assumptions = changed }
 
 pub fn set_weight(criterion: Criterion, weight: Weight) { @weights.set(criterion, weight) }

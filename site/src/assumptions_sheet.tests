@@ -1,0 +1,37 @@
+import test_tabs { css, open_tab }
+
+with test_tabs
+
+test "every assumption reaches the workings and the scores" {
+  tab = open_tab("/")
+  tab.type("Time to count a piece", "1.5")
+  tab.type("Time to open and reseal a pack", "20")
+  tab.type("Error in a hand count", "0.5")
+  tab.type("Time to set up the scale", "100")
+  tab.type("Time to weigh a load", "15")
+  tab.type("Size of a load", "1000")
+  tab.type("Size of the sample", "40")
+  tab.type("Error with that sample", "1")
+  tab.type("Time to tally a pack", "10")
+  tab.type("Error in a pack's label", "3")
+  expect tab.texts(css(".workings small")) == [
+    "2,400 × 1.5 s + 21 × 20 s → 67.0 min",
+    "2,400 × 0.5% → 12.0 pieces",
+    "40 × 1.5 s + 1 × 20 s + 1 × 100 s + 3 × 15 s → 3.8 min",
+    "40 × 0.5% + 2,360 × 1% → 23.8 pieces",
+    "300 × 1.5 s + 21 × 10 s → 11.0 min",
+    "300 × 0.5% + 2,100 × 3% → 64.5 pieces",
+  ]
+  expect tab.texts(css(".score")) == ["312.40", "21.96", "56.90"]
+}
+
+test "restoring the defaults moves the marks back, and can be undone" {
+  tab = open_tab("/")
+  expect tab.is_disabled("Restore defaults")
+  tab.type("Error in a pack's label", "0")
+  expect tab.texts(css(".band")) == ["Trust packs"]
+  tab.click("Restore defaults")
+  expect tab.value("Error in a pack's label") == "2" and tab.count(css(".mark")) == 2
+  tab.click("Undo")
+  expect tab.value("Error in a pack's label") == "0"
+}
