@@ -11,16 +11,24 @@ pub view NumberField<T: Owned + Copy + Equal>(
   prefix: Str = "",
   suffix: Str = "",
 ) {
-  var draft: Text? = none
+  var typed: Text? = none
   var before_edit = number
 
   live read = format.read
   live write = format.write
+
+  // What was typed gives way if the number is changed from elsewhere, such as another tab.
+  live draft: Text? = if @typed is some(text) and (@read(text) else @before_edit) == number {
+    text
+  } else {
+    none
+  }
+
   live is_invalid = @draft is some(text) and @read(text) is none
 
   fn type_in(text: Str) {
     if @draft is none { @before_edit = number }
-    @draft = text
+    @typed = text
     on.enter(@read(text) else @before_edit)
   }
 
@@ -29,7 +37,7 @@ pub view NumberField<T: Owned + Copy + Equal>(
       toasts.show("{label} is still {prefix}{@write(number)}. {format.hint}", kind: :warning)
     }
 
-    @draft = none
+    @typed = none
   }
 
   <span class="entry">

@@ -1,18 +1,22 @@
-// What has been written on the sheet, and what follows from it.
+// What has been written on the sheets, and what follows from it.
+import storage
 import ./assumptions { Assumptions }
 import ./bands { find_bands }
 import ./bin { Bin, UnitValue }
+import ./board { Board }
 import ./estimates { Estimates }
-import ./samples
-import ./scores { Contest, Criterion, Weight, Weights }
+import ./scores { Contest, Criterion, Weight }
 
-pub var written_bin = samples.washers
-pub var weights = Weights {}
-pub var assumptions = Assumptions {}
+live saved = storage.slot("board", Board(), on.outside_change: @tried_value = none)
+live open_id = storage.slot("open-sheet", 0, area: :tab)
 
 // A value that's tried on the ruler shows all over the sheet, but doesn't replace the bin's own.
 var tried_value: UnitValue? = none
 
+pub live weights = @saved.value.weights
+pub live assumptions = @saved.value.assumptions
+pub live sheet = @saved.value.sheet_or_first(@open_id.value)
+pub live written_bin = @sheet.bin
 pub live bin = Bin { ..@written_bin, unit_value: @tried_value else @written_bin.unit_value }
 pub live is_trying = @bin.unit_value != @written_bin.unit_value
 
@@ -20,7 +24,10 @@ pub live contest = Contest { estimates: Estimates(@bin, @assumptions), weights: 
 pub live winners = @contest.winners(@bin.unit_value)
 pub live bands = find_bands(@contest)
 
-pub fn set_bin(changed: Bin) { @written_bin = changed }
+pub fn set_bin(changed: Bin) {
+  id = @sheet.id
+  @saved.change(it => it.set_bin(id, changed))
+}
 
 pub fn set_unit_value(unit_value: UnitValue) {
   @tried_value = none
@@ -29,6 +36,8 @@ pub fn set_unit_value(unit_value: UnitValue) {
 
 pub fn try_value(unit_value: UnitValue) { @tried_value = unit_value }
 
-pub fn assume(changed: Assumptions) { @assumptions = changed }
+pub fn assume(changed: Assumptions) { @saved.change(it => it.assumptions = changed) }
 
-pub fn set_weight(criterion: Criterion, weight: Weight) { @weights.set(criterion, weight) }
+pub fn set_weight(criterion: Criterion, weight: Weight) {
+  @saved.change(it => it.weights.set(criterion, weight))
+}

@@ -1,0 +1,53 @@
+// All that the page saves: a sheet for each bin, and the weights and assumptions that they share.
+import json { Json }
+import ./assumptions { Assumptions }
+import ./bin { Bin }
+import ./samples
+import ./scores { Weights }
+
+pub data Sheet { key id: Int, bin: Bin }
+
+pub type Board {
+  pub readonly sheets: List<Sheet>,
+  pub weights: Weights = Weights {},
+  pub assumptions: Assumptions = Assumptions {},
+  next_id: Int,
+}
+  // There's always a sheet to show.
+  claim @sheets.size > 0
+
+pub Board is Json
+
+pub fn Board.new() -> Board {
+  sheets = List.filled_by(samples.all.size, id => Sheet { id, bin: samples.all[id] })
+  Board { sheets, next_id: samples.all.size }
+}
+
+// Falls back on the first, since another tab may have removed the one that's asked for.
+pub fn Board.sheet_or_first(self, id: Int) -> Sheet {
+  @sheets.first_where(sheet => sheet.id == id) else @sheets[0]
+}
+
+// Returns the new sheet's id.
+pub fn Board.add(edit self, bin: Bin) -> Int {
+  @sheets.push(Sheet { id: @next_id, bin })
+  @next_id += 1
+  @next_id - 1
+}
+
+pub fn Board.set_bin(edit self, id: Int, bin: Bin) {
+  at = @sheets.find_where(sheet => sheet.id == id) else return
+  @sheets[at].bin = bin
+}
+
+pub fn Board.remove(edit self, id: Int) {
+  at = @sheets.find_where(sheet => sheet.id == id) else return
+  if @sheets.size > 1 { _ = @sheets.remove(at) }
+}
+
+// Puts a removed sheet back where it was. Ids aren't reused, so they give the order.
+pub fn Board.restore(edit self, removed: Sheet) {
+  if @sheets.any(sheet => sheet.id == removed.id) { return }
+  @sheets.push(removed)
+  @sheets.sort_by(sheet => sheet.id)
+}

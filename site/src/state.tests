@@ -1,0 +1,43 @@
+import test_tabs { css, open_tab }
+
+with test_tabs
+
+test "a reload keeps what was written, and drops a value that was only tried" {
+  tab = open_tab("/")
+  tab.type("Unit value", "1")
+  tab.type("Weight of packs opened", "9")
+  tab.type("Time to weigh a load", "10")
+  scores = tab.texts(css(".score"))
+  tab.click("Try $10,000.00")
+  tab.reload()
+  expect tab.value("Unit value") == "1.00" and tab.texts(css(".score")) == scores
+}
+
+test "two tabs that edit the same bin keep each other's changes" {
+  (first, second) = (open_tab("/"), open_tab("/"))
+  first.type("Rough quantity", "90")
+  second.type("Pack size", "25")
+  first.type("Rough quantity", "900")
+  expect first.value("Pack size") == "25" and second.value("Rough quantity") == "900"
+
+  second.type("Rough quantity", "700")
+  expect first.value("Rough quantity") == "700"
+}
+
+test "saved text that breaks a rule gives the samples" {
+  tab = open_tab("/")
+  tab.type("Pack size", "77")
+  text = tab.stored(:local, "board") else panic("nothing was saved")
+  for damaged in [text.replace("77", "0"), `{"sheets":[],"next_id":0}`, "rubbish"] {
+    tab.store(:local, "board", damaged)
+    tab.reload()
+    expect tab.value("Pack size") == "100"
+  }
+}
+
+test "the sheet still works when the browser can't save" {
+  tab = open_tab("/")
+  tab.set_storage_full(true)
+  tab.type("Unit value", "1")
+  expect tab.texts(css(".verdict")) == ["Weigh against a sample"]
+}
