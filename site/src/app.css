@@ -26,6 +26,8 @@
   box-shadow: 0 3px 5px #0007;
 }
 
+.open-sheet { display: grid; grid-template-columns: minmax(0, 1fr); gap: 0.75rem; margin: 0; padding: 0 }
+
 .masthead {
   display: flex;
   align-items: center;

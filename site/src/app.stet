@@ -1,19 +1,25 @@
+import widgets/tabs
 import widgets/toasts
 import ./aisle_rule { AisleRule }
 import ./assumptions_sheet { AssumptionsSheet }
 import ./bin_fields { BinFields }
+import ./bin_tabs { BinTabs }
 import ./comparison { Comparison }
 import ./ruler { Ruler }
+import ./state
 
 view Page() {
   <main class="board light">
     <div class="clip"></div>
     <div class="paper">
       <Masthead/>
-      <BinFields/>
-      <Comparison/>
-      <Ruler/>
-      <AisleRule/>
+      <BinTabs/>
+      <tabs.Panel id="bins" class="open-sheet">
+        <BinFields key={state.sheet.id}/>
+        <Comparison/>
+        <Ruler/>
+        <AisleRule/>
+      </tabs.Panel>
     </div>
     <AssumptionsSheet/>
     <toasts.ToastList/>

@@ -19,6 +19,10 @@ pub data Bin {
   sealed_percent: WholePercent,
 }
 
+pub fn Bin.title(self) -> Text {
+  if @name.is_blank() { "Unnamed bin" } else { @name.trim() }
+}
+
 // A part of a pack can't be sealed, so this rounds down.
 pub fn Bin.sealed_packs(self) -> Int {
   claim 0 <= result * @pack_size <= @quantity

@@ -9,6 +9,8 @@ pub view BinFields() {
     <label>
       <span class="printed">"Item"</span>
       <input
+        id="item"
+        placeholder="Name this bin"
         class="typed"
         autocomplete="off"
         value={state.bin.name}

@@ -117,7 +117,8 @@ view Score(method: Method) {
     <div class="bar" style.width="{bar_percent(@points)}%"></div>
     <div class="outcome">
       if state.winners.has(method) {
-        <Stamp key={state.winners.is_tie()}/>
+        // A new key brings the stamp down again.
+        <Stamp key="{state.sheet.id} {state.winners.is_tie()}"/>
       } else {
         <small>"{numbers.exact(@points - @ranked_scores[0], places: @places)} points worse"</small>
       }

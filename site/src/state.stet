@@ -3,7 +3,7 @@ import storage
 import ./assumptions { Assumptions }
 import ./bands { find_bands }
 import ./bin { Bin, UnitValue }
-import ./board { Board }
+import ./board { Board, Sheet }
 import ./estimates { Estimates }
 import ./scores { Contest, Criterion, Weight }
 
@@ -13,9 +13,10 @@ live open_id = storage.slot("open-sheet", 0, area: :tab)
 // A value that's tried on the ruler shows all over the sheet, but doesn't replace the bin's own.
 var tried_value: UnitValue? = none
 
-pub live weights = @saved.value.weights
-pub live assumptions = @saved.value.assumptions
-pub live sheet = @saved.value.sheet_or_first(@open_id.value)
+pub live clipboard = @saved.value
+pub live weights = @clipboard.weights
+pub live assumptions = @clipboard.assumptions
+pub live sheet = @clipboard.sheet_or_first(@open_id.value)
 pub live written_bin = @sheet.bin
 pub live bin = Bin { ..@written_bin, unit_value: @tried_value else @written_bin.unit_value }
 pub live is_trying = @bin.unit_value != @written_bin.unit_value
@@ -40,4 +41,27 @@ pub fn assume(changed: Assumptions) { @saved.change(it => it.assumptions = chang
 
 pub fn set_weight(criterion: Criterion, weight: Weight) {
   @saved.change(it => it.weights.set(criterion, weight))
+}
+
+pub fn open(id: Int) {
+  @tried_value = none
+  @open_id.set(id)
+}
+
+// The next bin along the aisle is often much like this one, so it starts with the same figures.
+pub fn add_sheet() {
+  unnamed = Bin { ..@written_bin, name: "" }
+  open(@saved.change(it => it.add(unnamed)))
+}
+
+pub fn remove_open_sheet() {
+  id = @sheet.id
+  @saved.change(it => it.remove(id))
+  neighbor = @clipboard.sheets.last_where(other => other.id < id) else @clipboard.sheets[0]
+  open(neighbor.id)
+}
+
+pub fn restore(removed: Sheet) {
+  @saved.change(it => it.restore(removed))
+  open(removed.id)
 }

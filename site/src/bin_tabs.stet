@@ -1,0 +1,51 @@
+// An index tab for each bin, and the buttons that add and remove one.
+import icons { Icon }
+import widgets/tabs
+import widgets/toasts
+import ./state
+
+action remove_open_sheet() {
+  overlap if running
+
+  removed = state.sheet
+  state.remove_open_sheet()
+  if await toasts.show_with_button("Removed {removed.bin.title()}.", "Undo") {
+    state.restore(removed)
+  }
+}
+
+pub view BinTabs() {
+  <div class="index screen-only">
+    <tabs.Tabs
+      id="bins"
+      class="tabs"
+      aria-label="Bins"
+      items={state.clipboard.sheets.map(sheet => sheet.id)}
+      selected={state.sheet.id}
+      on.select={state.open(value)}
+    >
+      view label(id) { {state.clipboard.sheet_or_first(id).bin.title()} }
+    </tabs.Tabs>
+    <div class="buttons">
+      <button
+        class="small"
+        on.click={
+          state.add_sheet()
+          Window.focus("item")
+        }
+      >
+        <Icon name={icons.plus}/>"New bin"
+      </button>
+      <button
+        class="small"
+        disabled={state.clipboard.sheets.size == 1}
+        on.click={
+          // The second half of a double click would remove the next bin too.
+          if event.click_count <= 1 { remove_open_sheet() }
+        }
+      >
+        <Icon name={icons.x}/>"Remove bin"
+      </button>
+    </div>
+  </div>
+}

@@ -1,0 +1,57 @@
+import test_tabs { css, open_tab, role }
+
+with test_tabs
+
+test "the samples show each method winning, and a tie" {
+  tab = open_tab("/")
+  for (name, verdict) in [
+    ("Flange nuts", "Weigh against a sample"),
+    ("Ball bearings", "Count every piece"),
+    ("Cable ties", "Trust sealed packs"),
+    ("Odd springs", "Tie: count every piece or trust sealed packs"),
+  ] {
+    tab.click(role(:tab, name))
+    expect tab.value("Item") == name and tab.texts(css(".verdict")) == [verdict]
+  }
+}
+
+test "a half-typed or tried value doesn't follow to another bin" {
+  tab = open_tab("/")
+  tab.click("Try $2.423")
+  tab.type("Rough quantity", "12x")
+  tab.click(role(:tab, "Flange nuts"))
+  expect tab.value("Rough quantity") == "5,000" and tab.value("Unit value") == "0.22"
+  tab.click(role(:tab, "M6 washers"))
+  expect tab.value("Rough quantity") == "2,400" and tab.value("Unit value") == "0.04"
+}
+
+test "a new bin is ready to be named, and is still open after a reload" {
+  tab = open_tab("/")
+  tab.click("New bin")
+  expect tab.is_focused("Item") and tab.texts(css("[aria-selected=true]")) == ["Unnamed bin"]
+  tab.type("Item", "Rivets")
+  tab.type("Pack size", "40")
+  tab.reload()
+  expect tab.value("Item") == "Rivets" and tab.value("Pack size") == "40"
+  tab.click(role(:tab, "M6 washers"))
+  expect tab.value("Pack size") == "100"
+}
+
+test "Undo brings a removed bin back to its place, as it was" {
+  tab = open_tab("/")
+  names = tab.texts(role(:tab))
+  tab.click(role(:tab, "Ball bearings"))
+  tab.type("Pack size", "12")
+  tab.click("Remove bin")
+  expect tab.value("Item") == "Flange nuts" and tab.count(role(:tab)) == 4
+  tab.click("Undo")
+  expect tab.texts(role(:tab)) == names and tab.value("Pack size") == "12"
+}
+
+test "a double click removes only one bin, and the last can't be removed" {
+  tab = open_tab("/")
+  tab.double_click("Remove bin")
+  expect tab.count(role(:tab)) == 4
+  for _ in 0..3 { tab.click("Remove bin") }
+  expect tab.is_disabled("Remove bin") and tab.value("Item") == "Odd springs"
+}
