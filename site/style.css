@@ -105,3 +105,12 @@ button.small:hover:enabled { background: var(--tint) }
 @media (prefers-reduced-motion: reduce) {
   * { animation: none !important; transition: none !important }
 }
+
+@page { margin: 12mm }
+
+@media print {
+  :root { --paper: white; print-color-adjust: exact }
+  html { background: none }
+  .paper { padding: 0; box-shadow: none }
+  .screen-only { display: none !important }
+}

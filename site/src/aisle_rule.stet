@@ -27,7 +27,7 @@ pub view AisleRule() {
 }
 
 view Line(band: Band) {
-  live sole_winner = if band.winners.is_tie() { none } else { band.winners.methods().first() }
+  live sole_winner = band.winners.sole()
 
   <li data-method={@sole_winner?.name} aria-current={band.has(state.bin.unit_value)}>
     <span class="range">

@@ -44,3 +44,9 @@ h1 { font-size: clamp(1.5rem, 5vw, 2.25rem); line-height: 1.1 }
   .board { margin-bottom: 0; padding-inline: 0.35rem }
   .form-number { display: none }
 }
+
+/* It's shrunk so that the count sheet and its assumptions share a page. */
+@media print {
+  .board { margin: 0; padding: 2px; background: none; box-shadow: none; zoom: 0.68 }
+  .clip { display: none }
+}

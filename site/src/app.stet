@@ -5,6 +5,7 @@ import ./assumptions_sheet { AssumptionsSheet }
 import ./bin_fields { BinFields }
 import ./bin_tabs { BinTabs }
 import ./comparison { Comparison }
+import ./crew_list { CrewList }
 import ./ruler { Ruler }
 import ./state
 
@@ -22,6 +23,7 @@ view Page() {
       </tabs.Panel>
     </div>
     <AssumptionsSheet/>
+    <CrewList/>
     <toasts.ToastList/>
   </main>
 }

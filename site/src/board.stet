@@ -1,9 +1,10 @@
 // All that the page saves: a sheet for each bin, and the weights and assumptions that they share.
 import json { Json }
 import ./assumptions { Assumptions }
-import ./bin { Bin }
+import ./bin { Bin, UnitValue }
+import ./estimates { Estimates }
 import ./samples
-import ./scores { Weights }
+import ./scores { Contest, Weights }
 
 pub data Sheet { key id: Int, bin: Bin }
 
@@ -21,6 +22,16 @@ pub Board is Json
 pub fn Board.new() -> Board {
   sheets = List.filled_by(samples.all.size, id => Sheet { id, bin: samples.all[id] })
   Board { sheets, next_id: samples.all.size }
+}
+
+pub fn Board.contest(self, bin: Bin) -> Contest {
+  Contest { estimates: Estimates(bin, @assumptions), weights: @weights }
+}
+
+// Entering another unit value leaves the contest as it was, so the ruler's marks stay where they
+// are.
+pub proof fn repricing_moves_no_mark(board: Board, bin: Bin, unit_value: UnitValue) {
+  claim board.contest(Bin { ..bin, unit_value }) == board.contest(bin)
 }
 
 // Falls back on the first, since another tab may have removed the one that's asked for.

@@ -73,6 +73,10 @@ pub fn Winners.methods(self) -> List<Method> { Method.all.filter(method => @has(
 
 pub fn Winners.is_tie(self) -> Bool { @methods().size > 1 }
 
+pub fn Winners.sole(self) -> Method? {
+  if @is_tie() { none } else { @methods().first() }
+}
+
 pub fn Contest.winners(self, value: UnitValue) -> Winners {
   // A method wins exactly when no other beats it, so a tie is never broken.
   claim every method: Method {

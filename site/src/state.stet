@@ -4,8 +4,7 @@ import ./assumptions { Assumptions }
 import ./bands { find_bands }
 import ./bin { Bin, UnitValue }
 import ./board { Board, Sheet }
-import ./estimates { Estimates }
-import ./scores { Contest, Criterion, Weight }
+import ./scores { Criterion, Weight }
 
 live saved = storage.slot("board", Board(), on.outside_change: @tried_value = none)
 live open_id = storage.slot("open-sheet", 0, area: :tab)
@@ -21,7 +20,7 @@ pub live written_bin = @sheet.bin
 pub live bin = Bin { ..@written_bin, unit_value: @tried_value else @written_bin.unit_value }
 pub live is_trying = @bin.unit_value != @written_bin.unit_value
 
-pub live contest = Contest { estimates: Estimates(@bin, @assumptions), weights: @weights }
+pub live contest = @clipboard.contest(@written_bin)
 pub live winners = @contest.winners(@bin.unit_value)
 pub live bands = find_bands(@contest)
 

@@ -1,0 +1,25 @@
+.jobs { margin: 0.25rem 0 0; padding: 0; border: var(--thick-rule); border-radius: 0; background: none }
+
+.jobs :global(tr) { --row-background: var(--paper) }
+
+.jobs :global(:is(th, td)) {
+  padding-inline: 0.75rem;
+  color: var(--ink);
+  white-space: normal;
+}
+
+.jobs :global(thead th) {
+  background: var(--tint);
+  font: 700 0.9375rem var(--font-heading);
+}
+
+.item { font-size: 1rem; overflow-wrap: anywhere }
+.method { color: var(--method, inherit); font-size: 0.9375rem }
+.stock { display: block }
+
+/* The crew writes its count here, on paper. */
+.blank { display: block; width: 7rem; height: 1.5rem; border-bottom: 1px dotted var(--ink) }
+
+@media print {
+  .crew { break-before: page }
+}

@@ -1,0 +1,67 @@
+// The last sheet, which tells the crew how to count every bin on the clipboard.
+import fields
+import icons { Icon }
+import extra/data_table
+import ./board { Board, Sheet }
+import ./methods { Method }
+import ./numbers
+import ./state
+import ./wording
+
+data Job { id: Int, item: Text, stock: Text, method: Text, sole_winner: Method?, steps: Text }
+Job is fields.Fields
+
+fn job_for(sheet: Sheet, clipboard: Board) -> Job {
+  bin = sheet.bin
+  winners = clipboard.contest(bin).winners(bin.unit_value)
+
+  // Tied methods may come to the very same work, which then needs saying only once.
+  var choices = List<Text>()
+  for method in winners.methods() {
+    steps = wording.instructions(method.work(bin, clipboard.assumptions))
+    if not choices.has(steps) { choices.push(steps) }
+  }
+
+  Job {
+    id: sheet.id,
+    item: bin.title(),
+    stock: "About {bin.quantity.with_commas()} at {numbers.price(bin.unit_value)}",
+    method: wording.verdict(winners),
+    sole_winner: winners.sole(),
+    steps: choices.join(" Or: "),
+  }
+}
+
+pub view CrewList() {
+  live jobs = state.clipboard.sheets.map(sheet => job_for(sheet, state.clipboard))
+  live columns = [
+    data_table.column("item", "Bin"),
+    data_table.column("method", "Method"),
+    data_table.column("steps", "Work to expect", sortable: false),
+    data_table.column("counted", "Counted", sortable: false, has_data: false),
+  ]
+  live table = data_table.table(@jobs, job => "{job.id}", @columns, is_paged: false)
+
+  <section class="paper crew" aria-label="Crew list">
+    <header class="heading">
+      <h2>"Crew list"</h2>
+      <button class="small screen-only" on.click={Window.print()}>
+        <Icon name={icons.printer}/>"Print the sheets"
+      </button>
+    </header>
+    <data_table.Table table={@table} label="How to count each bin" class="jobs">
+      view cell(job, field) {
+        match field {
+          "item" => <div>
+            <span class="typed item">{job.item}</span> <small class="stock">{job.stock}</small>
+          </div>
+          "method" => <span class="printed method" data-method={job.sole_winner?.name}>
+            {job.method}
+          </span>
+          "steps" => <span class="steps">{job.steps}</span>
+          else => <span class="blank"></span>
+        }
+      }
+    </data_table.Table>
+  </section>
+}
