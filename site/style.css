@@ -98,6 +98,10 @@ button.small {
 
 button.small:hover:enabled { background: var(--tint) }
 
+@media screen and (max-width: 64rem) {
+  .paper { padding-inline: 1rem }
+}
+
 @media screen and (max-width: 50rem) {
   .paper { padding: 1.25rem 0.75rem }
 }

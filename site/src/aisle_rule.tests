@@ -7,7 +7,7 @@ with test_tabs
 test "the washers give a rule in three lines" {
   tab = open_tab("/")
   expect tab.texts(css(".scope")) == [
-    "For any bin of about 2,400 pieces in packs of 100, with some 90% still sealed, go by the unit value.",
+    "For any bin of about 2,400 pieces in packs of 100, with 90% still sealed, go by the unit value.",
   ]
   expect tab.texts(css(".range"))
     == ["$0.001 to $0.156", "$0.157 to $2.422", "$2.423 to $10,000.00"]

@@ -5,7 +5,7 @@
   gap: 1.5rem;
   max-width: 74rem;
   margin: 1.75rem auto 3rem;
-  padding: 2rem 1.25rem 1.75rem;
+  padding: 1.4rem 1.25rem 1.75rem;
   border-radius: 1rem;
   background: repeating-linear-gradient(93deg, #0000 0 5px, #00000008 5px 7px), #8f6a43;
   box-shadow: inset 0 1px 0 #fff4, 0 1.5rem 3rem #0007;
@@ -17,7 +17,7 @@
   top: -0.9rem;
   left: calc(50% - 7rem);
   width: 14rem;
-  height: 2.3rem;
+  height: 2.9rem;
   border-radius: 0.9rem 0.9rem 0.3rem 0.3rem;
   background:
     radial-gradient(circle at 1.5rem 50%, #f4f5f4 2px, #5d6562 5px, #0000 6px),

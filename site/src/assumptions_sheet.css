@@ -12,6 +12,7 @@ h3 { padding: 0.5rem 0.75rem; border-bottom: var(--thick-rule); color: var(--met
 label {
   display: grid;
   grid-template-columns: 1fr 5.75rem;
+  align-content: center;
   align-items: center;
   gap: 0.5rem;
   min-height: 2.25rem;
@@ -37,7 +38,7 @@ label :global(small) { flex: 0 0 1.5rem }
   display: grid;
   order: 1;
   align-content: start;
-  min-height: 5.5rem;
+  min-height: 5.25rem;
   padding: 0.4rem 0.75rem;
   background: var(--tint);
   font-size: 0.8125rem;

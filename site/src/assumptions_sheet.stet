@@ -50,7 +50,7 @@ view Group(method: Method, title: Str, children: view()) {
     <h3>{title}</h3>
     children()
     <div class="workings">
-      <span class="printed">"To {method.title.lower_ascii()} here"</span>
+      <span class="printed">"This bin: {method.title}"</span>
       <small>
         {workings.time(@work, @assumed)} " → " <b>"{@estimate.minutes.text().with_commas()} min"</b>
       </small>

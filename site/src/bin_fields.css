@@ -15,6 +15,10 @@ label + label { border-left: var(--thin-rule) }
 
 .printed { display: block; font-size: 0.8125rem }
 
+@media screen and (max-width: 64rem) {
+  .boxes { grid-template-columns: 1.2fr 1.15fr 1.15fr 1fr 0.85fr }
+}
+
 @media screen and (max-width: 50rem) {
   .boxes { grid-template-columns: 1fr 1fr }
   label:first-child { grid-column: 1 / -1 }

@@ -59,6 +59,7 @@ tfoot :is(th, td) { border-top: 4px double var(--ink); vertical-align: top }
   border-radius: 50%;
   appearance: none;
   background: var(--paper);
+  box-shadow: none;
 }
 
 .weight input::-moz-range-thumb {
@@ -74,12 +75,19 @@ tfoot :is(th, td) { border-top: 4px double var(--ink); vertical-align: top }
   flex-wrap: wrap;
   align-items: end;
   gap: 0 0.5rem;
+  container-type: inline-size;
 }
 
 .working { font-size: 0.9375rem; line-height: 1.3 }
 .times { color: var(--pen); white-space: nowrap }
-.part { margin-left: auto; font-size: 1.125rem; line-height: 1.1 }
-.score { font-size: 1.625rem; line-height: 1.2; text-align: right }
+
+/* A long figure shrinks to fit its column. Each typed character is 0.6em wide. */
+.part, .score { margin-left: auto; font-size: min(var(--size), 164cqw / var(--longest-figure)) }
+.part { --size: 1.125rem; line-height: 1.25rem }
+.score { --size: 1.625rem; line-height: 1.9rem }
+
+.reminder { display: none; color: var(--method); font-size: 0.8125rem; text-align: right }
+.exchange { margin-top: 0.4rem; font-style: italic }
 
 .ignored td { background: repeating-linear-gradient(135deg, #0000 0 7px, #1f3a341c 7px 8px) }
 
@@ -93,7 +101,7 @@ tfoot :is(th, td) { border-top: 4px double var(--ink); vertical-align: top }
 .outcome {
   display: grid;
   place-items: center;
-  min-height: 3.5rem;
+  min-height: 3.9rem;
   text-align: center;
 }
 
@@ -128,7 +136,9 @@ tfoot :is(th, td) { border-top: 4px double var(--ink); vertical-align: top }
   tbody td { display: grid; grid-template-rows: 1fr auto }
   .line { display: grid; align-content: space-between; gap: 0.2rem; text-align: right }
   .working { font-size: 0.8125rem }
-  .part { font-size: 1rem }
-  .score { font-size: 1.125rem }
+  .reminder { display: block }
+  .outcome { min-height: 4.5rem }
+  .part { --size: 1rem }
+  .score { --size: 1.125rem }
   .stamp { padding-inline: 0.3rem; font-size: 0.9375rem }
 }

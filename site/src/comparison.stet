@@ -23,7 +23,7 @@ fn bar_percent(points: Figure) -> F64 {
 }
 
 pub view Comparison() {
-  <table aria-label="Ways to count this bin">
+  <table aria-label="Ways to count this bin" style.--longest-figure="{numbers.exact(@ranked_scores[2], places: @places).size}">
     <thead>
       <tr>
         <td class="corner">
@@ -53,6 +53,7 @@ pub view Comparison() {
         <th scope="row">
           <span class="printed">"Score"</span>
           <small>"The three parts, added up. The lowest wins."</small>
+          <small class="exchange">{wording.exchange_rate(state.weights)}</small>
         </th>
         for method in Method.all { <Score method={method}/> }
       </tr>
@@ -101,7 +102,7 @@ view Measure(method: Method, criterion: Criterion) {
     :minutes => "{@estimate.minutes.text().with_commas()} min"
     :money => {
       <small>
-        "{@estimate.pieces_at_risk.text().with_commas()} pieces at {numbers.price(@value)} = "
+        "{@estimate.pieces_at_risk.text().with_commas()} pieces off at {numbers.price(@value)} "
       </small>
       "${numbers.exact(state.contest.measure(method, :money, @value))}"
     }
@@ -113,7 +114,8 @@ view Score(method: Method) {
   live points = score(method)
 
   <td data-method={method.name}>
-    <div class="typed score">{numbers.exact(@points, places: @places)}</div>
+    <div class="printed reminder" aria-hidden="true">{method.short_title}</div>
+    <div class="line"><span class="typed score">{numbers.exact(@points, places: @places)}</span></div>
     <div class="bar" style.width="{bar_percent(@points)}%"></div>
     <div class="outcome">
       if state.winners.has(method) {

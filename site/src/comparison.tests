@@ -13,7 +13,7 @@ test "the washers' columns show their workings, parts and scores" {
     "Tally 21 sealed packs. Count 300 pieces by hand.",
   ]
   expect tab.texts(css("[data-method=weigh] .working"))
-    == ["9.2 min × 4", "19.1 pieces at $0.04 = $0.764 × 5", "1 pack × 2"]
+    == ["9.2 min × 4", "19.1 pieces off at $0.04 $0.764 × 5", "1 pack × 2"]
   expect tab.texts(css(".part"))
     == ["170.00", "36.80", "20.40", "0.96", "3.82", "8.52", "42.00", "2.00", "0.00"]
   expect tab.texts(css(".score")) == ["212.96", "42.62", "28.92"]
@@ -75,4 +75,12 @@ test "the parts on screen add up to the scores on screen, and the lowest are sta
     expect tab.texts(css("{column} .part")).sum(text => read_figure(text).units) == totals[i].units
     expect tab.is_visible(css("{column} .stamp")) == (totals[i] == totals.min())
   }
+}
+
+test "the weights are put in money" {
+  tab = open_tab("/")
+  expect tab.texts(css(".exchange"))
+    == ["These weights value an hour's work at $48.00, and an opened pack at $0.40."]
+  tab.type("Weight of money at risk", "0")
+  expect tab.texts(css(".exchange")) == ["With money ignored, the unit value doesn't matter."]
 }

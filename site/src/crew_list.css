@@ -20,6 +20,12 @@
 /* The crew writes its count here, on paper. */
 .blank { display: block; width: 7rem; height: 1.5rem; border-bottom: 1px dotted var(--ink) }
 
+@media screen and (max-width: 40rem) {
+  .jobs { border-inline: 0 }
+  .jobs :global(tbody tr) { display: grid; grid-template-columns: 1fr; padding-inline: 0 }
+  .jobs :global(:is(th, td)) { padding-inline: 0 }
+}
+
 @media print {
   .crew { break-before: page }
 }

@@ -61,14 +61,16 @@
   .band span { opacity: 0 }
 }
 
+/* A flag flies over the band that it begins, and slides back only if the sheet has no room. */
 .mark {
   position: absolute;
   z-index: 1;
-  top: 1.6rem;
-  bottom: 3.5rem;
-  width: 2px;
+  inset: 1.6rem -1.5rem 3.5rem auto;
+  display: flex;
+  align-items: start;
+  justify-content: flex-end;
   margin-left: -1px;
-  background: var(--red);
+  border-left: 2px solid var(--red);
   pointer-events: none;
 }
 
@@ -76,25 +78,22 @@
 .mark::after {
   content: "";
   position: absolute;
-  inset: calc(100% + 1.15rem) 0 -3.25rem;
-  background: inherit;
+  inset: calc(100% + 1.15rem) 100% -3.25rem -2px;
+  background: var(--red);
   box-shadow: 0 0 0 2px #edd28f;
 }
 
 .mark.tall { top: 0 }
 
 .mark span {
-  position: absolute;
-  left: 0;
+  margin-right: auto;
   padding: 0 0.45rem;
-  background: inherit;
+  background: var(--red);
   color: white;
   font: 700 0.875rem/1.35rem var(--font-heading);
   letter-spacing: 0.02em;
   white-space: nowrap;
 }
-
-.mark.leftward span { right: 0; left: auto }
 
 .no-marks { position: absolute; top: 1.6rem; width: 100%; text-align: center }
 
@@ -146,5 +145,6 @@ input:focus-visible + .cursor { outline: 2px solid var(--pen); outline-offset: 2
 
 @media screen and (max-width: 50rem) {
   .trial { justify-content: start }
+  .cursor { width: 0.75rem; margin-left: -0.375rem }
   .tick span, .mark span { font-size: 0.75rem }
 }

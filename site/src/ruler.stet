@@ -51,18 +51,12 @@ view Heading() {
   </header>
 }
 
-// Flags point toward the middle, and one that could cross the other flies higher.
+// Three scores make two marks at most. The first flag flies higher, so that it clears the second.
 view Marks() {
   live marked = @stretches.filter(stretch => stretch.has_mark)
-  live tall_index = if @marked.all(stretch => stretch.left > 50.0) { 1 } else { 0 }
 
   for i, stretch in @marked key i {
-    <div
-      class="mark"
-      class.tall={i == @tall_index}
-      class.leftward={stretch.left > 50.0}
-      style.left="{stretch.left}%"
-    >
+    <div class="mark" class.tall={i == 0} style.left="{stretch.left}%">
       <span>{wording.mark(stretch.band)}</span>
     </div>
   }

@@ -4,7 +4,7 @@ import ./bin { Bin, UnitValue }
 import ./estimates { Estimate }
 import ./methods { Work }
 import ./numbers
-import ./scores { Winners }
+import ./scores { Weights, Winners }
 
 // Tells the crew what to do, leaving out any step that has nothing in it.
 pub fn instructions(work: Work) -> Text {
@@ -55,7 +55,7 @@ pub fn similar_bins(bin: Bin) -> Text {
   packing = if bin.sealed_packs() == 0 {
     ", all loose"
   } else {
-    " in packs of {bin.pack_size.with_commas()}, with some {bin.sealed_percent}% still sealed"
+    " in packs of {bin.pack_size.with_commas()}, with {bin.sealed_percent}% still sealed"
   }
 
   "For any bin of about {bin.quantity.with_noun("piece")}{packing}, go by the unit value."
@@ -64,4 +64,13 @@ pub fn similar_bins(bin: Bin) -> Text {
 pub fn cost(estimate: Estimate) -> Text {
   (minutes, pieces) = (estimate.minutes.text(), estimate.pieces_at_risk.text())
   "{minutes.with_commas()} min, about {pieces.with_commas()} pieces off"
+}
+
+// Puts the weights in money, where it's easier to tell whether they're sensible.
+pub fn exchange_rate(weights: Weights) -> Text {
+  if weights.money == 0 { return "With money ignored, the unit value doesn't matter." }
+
+  hour = F64(weights.minutes * 60) / F64(weights.money)
+  pack = F64(weights.packs) / F64(weights.money)
+  "These weights value an hour's work at ${hour.to_fixed(2)}, and an opened pack at ${pack.to_fixed(2)}."
 }

@@ -1,0 +1,33 @@
+import test_tabs { css, open_tab, wait }
+
+with test_tabs
+
+test "the largest bin is scored exactly, and fits the window" {
+  set_time_limit(120s)
+  tab = open_tab("/")
+  tab.resize(each(320, 820, 1280), 800)
+  tab.type("Item", "W".repeat(120))
+  tab.type("Rough quantity", "10,000,000")
+  tab.type("Unit value", "9,999.999")
+  tab.type("Pack size", "1")
+  tab.type("Time to count a piece", "3600")
+  tab.type("Error in a hand count", "100")
+
+  // This is 604,500,000 min × 4 + $99,999,990,000 × 5 + 9,000,000 packs × 2.
+  expect tab.texts(css(".score")).first() == "502,435,950,000.000"
+  expect not tab.overflows_horizontally(css("html"))
+}
+
+test "the bars are drawn to one scale" {
+  tab = open_tab("/")
+  tab.resize(1280, 900)
+  wait(1s)
+  longest = tab.bounding_box(css("tfoot [data-method=count] .bar")).width
+  shortest = tab.bounding_box(css("tfoot [data-method=trust] .bar")).width
+  expect (shortest - longest * 28.92 / 212.96).abs() < 1.0
+}
+
+test "clicking and typing at random never breaks the page" {
+  set_time_limit(120s)
+  open_tab("/").run_random_steps(120)
+}
