@@ -25,6 +25,7 @@ pub fn find_bands(contest: Contest) -> List<Band> {
   claim result.first()?.from == lowest_value and result.last()?.to == highest_value
   claim every i in 1..result.size { meet_at_a_mark(result[i - 1], result[i]) }
   claim every band in result { tells_the_truth(band, contest) }
+  claim never panics
 
   var band = band_from(lowest_value, contest)
   var bands: List<Band> = [band]

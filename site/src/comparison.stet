@@ -23,7 +23,10 @@ fn bar_percent(points: Figure) -> F64 {
 }
 
 pub view Comparison() {
-  <table aria-label="Ways to count this bin" style.--longest-figure="{numbers.exact(@ranked_scores[2], places: @places).size}">
+  <table
+    aria-label="Ways to count this bin"
+    style.--longest-figure="{numbers.exact(@ranked_scores[2], places: @places).size}"
+  >
     <thead>
       <tr>
         <td class="corner">
@@ -115,7 +118,9 @@ view Score(method: Method) {
 
   <td data-method={method.name}>
     <div class="printed reminder" aria-hidden="true">{method.short_title}</div>
-    <div class="line"><span class="typed score">{numbers.exact(@points, places: @places)}</span></div>
+    <div class="line">
+      <span class="typed score">{numbers.exact(@points, places: @places)}</span>
+    </div>
     <div class="bar" style.width="{bar_percent(@points)}%"></div>
     <div class="outcome">
       if state.winners.has(method) {

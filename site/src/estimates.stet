@@ -16,6 +16,8 @@ pub data Estimate {
 pub data Estimates { count: Estimate, weigh: Estimate, trust: Estimate }
 
 pub fn Estimates.new(bin: Bin, assumptions: Assumptions) -> Estimates {
+  claim never panics
+
   Estimates {
     count: estimate(Method.count.work(bin, assumptions), assumptions),
     weigh: estimate(Method.weigh.work(bin, assumptions), assumptions),
