@@ -50,6 +50,8 @@ fn band_from(from: UnitValue, contest: Contest) -> Band {
   var inside: UnitValue = from, outside = highest_value + 0.001
   while outside - inside > 0.001 {
     invariant from <= inside < outside <= highest_value + 0.001
+
+    // The band ends somewhere from `inside` up to just before `outside`.
     invariant contest.winners(inside) == winners
     invariant outside > highest_value or contest.winners(outside) != winners
 
