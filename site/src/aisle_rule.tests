@@ -45,6 +45,14 @@ test "keeping a tried value, or typing another, makes it the bin's own" {
   expect tab.texts(css(".cursor")) == ["This bin $7.00"]
 }
 
+test "a typo doesn't turn a tried value into the bin's own" {
+  tab = open_tab("/")
+  tab.click("Try $2.423")
+  tab.type("Unit value", "2.423x")
+  tab.press("enter")
+  expect tab.texts(css(".cursor")) == ["This bin $0.04"]
+}
+
 test "typing any price in the rule gives the winner beside it" (
   quantity: Quantity,
   sealed: WholePercent,

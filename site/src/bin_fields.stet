@@ -34,6 +34,7 @@ pub view BinFields() {
         prefix="$"
         suffix="each"
         number={state.bin.unit_value}
+        fallback={state.written_bin.unit_value}
         format={numbers.unit_value()}
         on.enter={state.set_unit_value(value)}
       />

@@ -2,7 +2,8 @@ import widgets/toasts
 import ./numbers { Format }
 
 // Sends each number as it's typed. While the text isn't valid, the sheet goes back to the value
-// from before the edit, so that rubbing out "2,400" doesn't leave it at 2.
+// from before the edit, so that rubbing out "2,400" doesn't leave it at 2. If the number
+// on show is only provisional, `fallback` is the one to go back to.
 pub view NumberField<T: Owned + Copy + Equal>(
   label: Str,
   number: T,
@@ -10,6 +11,7 @@ pub view NumberField<T: Owned + Copy + Equal>(
   on.enter: T,
   prefix: Str = "",
   suffix: Str = "",
+  fallback: T? = none,
 ) {
   var typed: Text? = none
   var before_edit = number
@@ -27,7 +29,7 @@ pub view NumberField<T: Owned + Copy + Equal>(
   live is_invalid = @draft is some(text) and @read(text) is none
 
   fn type_in(text: Str) {
-    if @draft is none { @before_edit = number }
+    if @draft is none { @before_edit = fallback else number }
     @typed = text
     on.enter(@read(text) else @before_edit)
   }
