@@ -72,3 +72,21 @@ test "marks are drawn to scale, and a drag sets the value under the pointer" {
   tab.pointer_up()
   expect tab.texts(css(".cursor")) == ["Trying $10,000.00"]
 }
+
+test "the bands and the cursor are drawn to scale" {
+  tab = open_tab("/")
+  tab.resize(1280, 1100)
+  tab.click("Try $0.156")
+  wood = tab.bounding_box(css(".wood"))
+  weigh = tab.bounding_box(css(".stripe[data-method=weigh]"))
+  frame = tab.bounding_box(css(".cursor"))
+
+  // These are the powers of ten from $0.001 up to $0.157, $2.423 and $0.156.
+  for (x, decades) in [
+    (weigh.x, 2.196),
+    (weigh.x + weigh.width, 3.384),
+    (frame.x + frame.width / 2.0, 2.193),
+  ] {
+    expect (x - (wood.x + wood.width * decades / 7.0)).abs() < 2.0
+  }
+}
