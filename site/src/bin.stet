@@ -27,7 +27,14 @@ pub fn Bin.title(self) -> Text {
 pub fn Bin.sealed_packs(self) -> Int {
   claim 0 <= result * @pack_size <= @quantity
 
+  // The sealed share of the bin fills this many packs, and not one more.
+  claim 100 * result * @pack_size <= @quantity * @sealed_percent < 100 * (result + 1) * @pack_size
+
   @quantity * @sealed_percent / 100 / @pack_size
 }
 
-pub fn Bin.loose_pieces(self) -> Int { @quantity - @sealed_packs() * @pack_size }
+pub fn Bin.loose_pieces(self) -> Int {
+  claim result + @sealed_packs() * @pack_size == @quantity
+
+  @quantity - @sealed_packs() * @pack_size
+}

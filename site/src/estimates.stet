@@ -2,7 +2,7 @@
 // comes in. Rounding any later could make the winner flicker back and forth around a ruler mark.
 import ./assumptions { Assumptions }
 import ./bin { Bin }
-import ./methods { Method, Work }
+import ./methods { Method, Work, just_covers }
 
 pub type Tenths = Decimal(1)
 
@@ -16,6 +16,10 @@ pub data Estimate {
 pub data Estimates { count: Estimate, weigh: Estimate, trust: Estimate }
 
 pub fn Estimates.new(bin: Bin, assumptions: Assumptions) -> Estimates {
+  claim every method: Method {
+    is_cost_of(result.get(method), method.work(bin, assumptions), assumptions)
+  }
+
   claim never panics
 
   Estimates {
@@ -50,4 +54,32 @@ fn estimate(work: Work, assumptions: Assumptions) -> Estimate {
     pieces_at_risk: Tenths.units(percent_of_a_piece.units.ceil_div(10 * 100)),
     packs_opened: work.packs_opened,
   }
+}
+
+// Each figure is the exact sum, rounded up to a tenth. Rates are in hundredths, so a tenth of a
+// minute is 600 of a time's units, and a tenth of a piece is 1,000 of a percentage's.
+spec fn is_cost_of(cost: Estimate, work: Work, rates: Assumptions) -> Bool {
+  time = work.pieces_counted * rates.seconds_per_piece.units
+    + work.packs_opened * rates.seconds_to_open_pack.units
+    + work.packs_tallied * rates.seconds_to_tally_pack.units
+    + work.scale_setups * rates.seconds_to_set_up_scale.units
+    + work.scale_loads * rates.seconds_per_load.units
+  error = work.pieces_counted * rates.hand_error.units
+    + work.pieces_weighed * rates.weighing_error.units
+    + work.pieces_trusted * rates.pack_error.units
+
+  just_covers(cost.minutes.units, 600, time)
+    and just_covers(cost.pieces_at_risk.units, 1000, error)
+    and cost.packs_opened == work.packs_opened
+}
+
+// A count that can go wrong is never shown as safe, nor as risking more than the bin holds.
+pub proof fn risk_is_plausible(bin: Bin, rates: Assumptions, method: Method) {
+  spec at_risk = Estimates(bin, rates).get(method).pieces_at_risk
+
+  claim if rates.hand_error > 0 and rates.weighing_error > 0 and rates.pack_error > 0 {
+    at_risk > 0
+  }
+
+  claim at_risk.units <= 10 * bin.quantity
 }

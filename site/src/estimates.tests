@@ -23,3 +23,11 @@ test "no more pieces are at risk than the bin holds" (bin: Bin, assumptions: Ass
     expect Estimates(bin, assumptions).get(method).pieces_at_risk <= Tenths(bin.quantity)
   }
 }
+
+test "a figure is rounded up once it's past a tenth, and not when it's on one" {
+  rates = Assumptions { seconds_per_piece: 0.01, hand_error: 0.01 }
+  on_a_tenth = Estimates(Bin { ..washers, quantity: 3000, sealed_percent: 0 }, rates)
+  just_past = Estimates(Bin { ..washers, quantity: 3001, sealed_percent: 0 }, rates)
+  expect on_a_tenth.count == Estimate { minutes: 0.5, pieces_at_risk: 0.3, packs_opened: 0 }
+  expect just_past.count == Estimate { minutes: 0.6, pieces_at_risk: 0.4, packs_opened: 0 }
+}

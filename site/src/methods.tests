@@ -35,3 +35,58 @@ test "with less than a pack in the bin, trusting packs is counting every piece" 
   bin = Bin { ..washers, quantity: 99, sealed_percent: 100 }
   expect Method.trust.work(bin, usual) == Method.count.work(bin, usual)
 }
+
+// Acts a method out, a pack or a piece at a time. It shares no arithmetic with the real code.
+fn act_out(method: Method, bin: Bin, rates: Assumptions) -> Work {
+  var loose: Int = bin.quantity, packs = 0
+  while (packs + 1) * bin.pack_size * 100 <= bin.quantity * bin.sealed_percent {
+    packs += 1
+    loose -= bin.pack_size
+  }
+
+  var work = Work { pieces_counted: 0 }
+  while packs > 0 and method != :trust {
+    if method == :weigh and work.packs_opened > 0 and loose >= rates.sample_size { break }
+    packs -= 1
+    loose += bin.pack_size
+    work.packs_opened += 1
+  }
+
+  while loose > 0 and (method != :weigh or work.pieces_counted < rates.sample_size) {
+    loose -= 1
+    work.pieces_counted += 1
+  }
+
+  if method != :weigh {
+    return Work { ..work, packs_tallied: packs, pieces_trusted: packs * bin.pack_size }
+  }
+
+  work.scale_setups = 1
+  for (things, pieces_in_each) in [(loose, 1), (packs, bin.pack_size)] {
+    var room = 0
+    for _ in 0..things {
+      if room < pieces_in_each {
+        work.scale_loads += 1
+        room = rates.pieces_per_load
+      }
+
+      room -= pieces_in_each
+      work.pieces_weighed += pieces_in_each
+    }
+  }
+
+  work
+}
+
+test "every small bin takes the work that acting it out does" {
+  rates = Assumptions { pieces_per_load: each(1, 4, 7, 100), sample_size: each(1, 6, 25) }
+  sealed_percent = each(0, 33, 50, 99, 100)
+  for quantity in 1..=40 {
+    for pack_size in 1..=12 {
+      bin = Bin { ..washers, quantity, pack_size, sealed_percent }
+      for method in Method.all {
+        expect method.work(bin, rates) == act_out(method, bin, rates)
+      }
+    }
+  }
+}
