@@ -23,6 +23,10 @@ pub fn Weights.get(self, criterion: Criterion) -> Weight {
 }
 
 pub fn Weights.set(edit self, criterion: Criterion, weight: Weight) {
+  claim every other: Criterion {
+    @get(other) == if other == criterion { weight } else { (old self).get(other) }
+  }
+
   match criterion {
     :minutes => @minutes = weight
     :money => @money = weight
@@ -38,6 +42,12 @@ pub data Contest { estimates: Estimates, weights: Weights }
 
 // Returns the method's minutes, dollars or packs, before they're weighted.
 pub fn Contest.measure(self, method: Method, criterion: Criterion, value: UnitValue) -> Figure {
+  spec cost = @estimates.get(method)
+
+  claim if criterion == :minutes { result.units == 1000 * cost.minutes.units }
+  claim if criterion == :money { result.units == cost.pieces_at_risk.units * value.units }
+  claim if criterion == :packs { result.units == 10_000 * cost.packs_opened }
+
   estimate = @estimates.get(method)
   match criterion {
     :minutes => Figure.units(estimate.minutes.units * 1000)
@@ -48,12 +58,19 @@ pub fn Contest.measure(self, method: Method, criterion: Criterion, value: UnitVa
 
 pub fn Contest.part(self, method: Method, criterion: Criterion, value: UnitValue) -> Figure {
   claim if @weights.get(criterion) == 0 { result == 0 }
+  claim result.units == @measure(method, criterion, value).units * @weights.get(criterion)
 
   @measure(method, criterion, value) * @weights.get(criterion)
 }
 
 pub fn Contest.score(self, method: Method, value: UnitValue) -> Figure {
   claim result.units == Criterion.all.sum(criterion => @part(method, criterion, value).units)
+
+  // The same sum in full, so that no weight can be paired with another criterion's figure.
+  claim result.units
+    == 1000 * @estimates.get(method).minutes.units * @weights.minutes
+      + @estimates.get(method).pieces_at_risk.units * value.units * @weights.money
+      + 10_000 * @estimates.get(method).packs_opened * @weights.packs
 
   @part(method, :minutes, value) + @part(method, :money, value) + @part(method, :packs, value)
 }
@@ -69,11 +86,23 @@ pub fn Winners.has(self, method: Method) -> Bool {
   }
 }
 
-pub fn Winners.methods(self) -> List<Method> { Method.all.filter(method => @has(method)) }
+pub fn Winners.methods(self) -> List<Method> {
+  claim every method: Method { result.has(method) == @has(method) }
 
-pub fn Winners.is_tie(self) -> Bool { @methods().size > 1 }
+  Method.all.filter(method => @has(method))
+}
+
+pub fn Winners.is_tie(self) -> Bool {
+  claim result == any a: Method {
+    any b: Method { a != b and @has(a) and @has(b) }
+  }
+
+  @methods().size > 1
+}
 
 pub fn Winners.sole(self) -> Method? {
+  claim every method: Method { (result == method) == (@has(method) and not @is_tie()) }
+
   if @is_tie() { none } else { @methods().first() }
 }
 
