@@ -1,5 +1,8 @@
 import test_tabs { css, open_tab }
+import ./assumptions { Assumptions }
 import ./bin { Bin }
+import ./estimates { Estimates }
+import ./helpers { board_with, figures_in, open_board }
 import ./scores { Weights }
 
 with test_tabs
@@ -70,7 +73,9 @@ test "the parts on screen add up to the scores on screen, and the lowest are sta
   tab.type("Weight of packs opened", "{weights.packs}")
 
   totals = tab.texts(css(".score")).map(text => read_figure(text))
+  typed = board_with(bin, weights, Assumptions {}).contest(bin)
   for i, method in Method.all {
+    expect totals[i] == typed.score(method, bin.unit_value)
     column = "[data-method={method.name}]"
     expect tab.texts(css("{column} .part")).sum(text => read_figure(text).units) == totals[i].units
     expect tab.is_visible(css("{column} .stamp")) == (totals[i] == totals.min())
@@ -83,4 +88,38 @@ test "the weights are put in money" {
     == ["These weights value an hour's work at $48.00, and an opened pack at $0.40."]
   tab.type("Weight of money at risk", "0")
   expect tab.texts(css(".exchange")) == ["With money ignored, the unit value doesn't matter."]
+}
+
+test "all nine workings show the right figures, and multiply out to their parts" (
+  bin: Bin,
+  weights: Weights,
+  assumptions: Assumptions,
+) {
+  tab = open_board(board_with(bin, weights, assumptions))
+  workings = tab.texts(css(".working")).map(text => figures_in(text))
+  parts = tab.texts(css(".part")).map(text => read_figure(text))
+  totals = tab.texts(css(".score")).map(text => read_figure(text))
+  outcomes = tab.texts(css(".outcome"))
+  best = totals.min() else panic("there are no scores")
+
+  for i, method in Method.all {
+    cost = Estimates(bin, assumptions).get(method)
+    (minutes, pieces) = (read_figure("{cost.minutes}"), read_figure("{cost.pieces_at_risk}"))
+    (price, packs) = (read_figure("{bin.unit_value}"), Figure(cost.packs_opened))
+    dollars = Figure.units(cost.pieces_at_risk.units * bin.unit_value.units)
+
+    expect workings[i] == [minutes, Figure(weights.minutes)]
+    expect workings[i + 3] == [pieces, price, dollars, Figure(weights.money)]
+    expect workings[i + 6] == [packs, Figure(weights.packs)]
+    expect [parts[i], parts[i + 3], parts[i + 6]]
+      == [minutes * weights.minutes, dollars * weights.money, packs * weights.packs]
+    expect totals[i] == parts[i] + parts[i + 3] + parts[i + 6]
+
+    if totals[i] > best {
+      expect figures_in(outcomes[i]) == [totals[i] - best]
+    } else {
+      expect outcomes[i]
+        == if totals.count(it => it == best) > 1 { "Tie" } else { "Count this way" }
+    }
+  }
 }

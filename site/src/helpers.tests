@@ -1,0 +1,30 @@
+// What the page tests share.
+import json
+import test_tabs { BrowserTab, open_blank_tab }
+import ./assumptions { Assumptions }
+import ./bin { Bin }
+import ./board { Board }
+import ./scores { Figure, Weights }
+
+// The sample board, with this bin on its first sheet.
+pub fn board_with(bin: Bin, weights: Weights, assumptions: Assumptions) -> Board {
+  var board = Board()
+  board.set_bin(0, bin)
+  board.weights = weights
+  board.assumptions = assumptions
+  board
+}
+
+// Opens the page on a saved board, which is much quicker than typing it in.
+pub fn open_board(board: Board) -> BrowserTab {
+  tab = open_blank_tab()
+  tab.store(:local, "board", json.encode(board))
+  tab.visit("/")
+  tab
+}
+
+// Returns each number in a text such as "1,200.5 pieces off at $0.04".
+pub fn figures_in(text: Str) -> List<Figure> {
+  bare = text.replace(",", "").replace("$", "").replace("%", "")
+  bare.words().list().filter_map(word => Figure.read(word))
+}
