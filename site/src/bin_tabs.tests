@@ -55,3 +55,15 @@ test "a double click removes only one bin, and the last can't be removed" {
   for _ in 0..3 { tab.click("Remove bin") }
   expect tab.is_disabled("Remove bin") and tab.value("Item") == "Odd springs"
 }
+
+test "a bin that's restored after the browser's data was cleared keeps a sheet to itself" {
+  tab = open_tab("/")
+  tab.click("New bin")
+  tab.type("Item", "Rivets")
+  tab.click("Remove bin")
+  tab.store(:local, "board", none)
+  tab.click("Undo")
+  tab.click("New bin")
+  tab.type("Item", "Pins")
+  expect tab.texts(css(".crew .item"))[5..] == ["Rivets", "Pins"]
+}

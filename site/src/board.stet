@@ -17,7 +17,32 @@ pub type Board {
   // There's always a sheet to show.
   claim @sheets.size > 0
 
-pub Board is Json
+  // The ids go up, so no two sheets share one, and nor will the next sheet that's added.
+  claim every at in 1..@sheets.size { @sheets[at - 1].id < @sheets[at].id }
+  claim every sheet in @sheets { sheet.id < @next_id }
+
+pub Board is Json {
+  is_saved = true
+  version = 2
+
+  // The first version could save two sheets under one id. Numbering them afresh keeps both.
+  fn upgrade(take old: BoardV1) -> Board {
+    if old.sheets.is_empty() { return Board() }
+
+    _ = old.next_id
+    sheets = List.filled_by(old.sheets.size, id => Sheet { id, bin: old.sheets[id].bin })
+    Board { sheets, weights: old.weights, assumptions: old.assumptions, next_id: old.sheets.size }
+  }
+}
+
+data BoardV1 {
+  sheets: List<Sheet>,
+  weights: Weights = Weights {},
+  assumptions: Assumptions = Assumptions {},
+  next_id: Int,
+}
+
+pub BoardV1 is Json
 
 pub fn Board.new() -> Board {
   sheets = List.filled_by(samples.all.size, id => Sheet { id, bin: samples.all[id] })
@@ -61,4 +86,7 @@ pub fn Board.restore(edit self, removed: Sheet) {
   if @sheets.any(sheet => sheet.id == removed.id) { return }
   @sheets.push(removed)
   @sheets.sort_by(sheet => sheet.id)
+
+  // The board may have started over since the removal, if the browser's data was cleared.
+  @next_id = max(@next_id, removed.id + 1)
 }

@@ -20,3 +20,16 @@ test "the last sheet stays, and an edit to one that's gone changes nothing" {
 test "a board reads back as it was saved" (board: Board) {
   expect json.decode<Board>(json.encode(board)) == board
 }
+
+test "a board from the first version keeps all its bins, even two that shared an id" {
+  old_board = BoardV1 {
+    sheets: [Sheet { id: 5, bin: samples.all[1] }, Sheet { id: 5, bin: samples.all[2] }],
+    weights: Weights { packs: 9 },
+    assumptions: Assumptions { sample_size: 7 },
+    next_id: 5,
+  }
+
+  board = json.decode_saved<Board>(json.encode(old_board))
+  expect ids(board) == [0, 1] and board.sheets.map(sheet => sheet.bin) == samples.all[1..3]
+  expect board.weights == old_board.weights and board.assumptions == old_board.assumptions
+}

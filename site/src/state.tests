@@ -28,7 +28,13 @@ test "saved text that breaks a rule gives the samples" {
   tab = open_tab("/")
   tab.type("Pack size", "77")
   text = tab.stored(:local, "board") else panic("nothing was saved")
-  for damaged in [text.replace("77", "0"), `{"sheets":[],"next_id":0}`, "rubbish"] {
+  for damaged in [
+    text.replace("77", "0"),
+    text.replace(`"id":1`, `"id":0`),
+    `{"sheets":[],"next_id":0}`,
+    `{"stet_version":2,"sheets":[],"next_id":0}`,
+    "rubbish",
+  ] {
     tab.store(:local, "board", damaged)
     tab.reload()
     expect tab.value("Pack size") == "100"
@@ -40,4 +46,12 @@ test "the sheet still works when the browser can't save" {
   tab.set_storage_full(true)
   tab.type("Unit value", "1")
   expect tab.texts(css(".verdict")) == ["Weigh against a sample"]
+}
+
+test "what the first version saved is still read" {
+  pins = `{"name":"Pins","quantity":900,"unit_value":0.125,"pack_size":30,"sealed_percent":50}`
+  tab = open_tab("/")
+  tab.store(:local, "board", `{"sheets":[{"id":7,"bin":` + pins + `}],"next_id":8}`)
+  tab.reload()
+  expect tab.texts(css(".crew .item, .crew .stock")) == ["Pins", "About 900 at $0.125"]
 }
