@@ -50,6 +50,8 @@ pub fn Board.new() -> Board {
 }
 
 pub fn Board.contest(self, bin: Bin) -> Contest {
+  claim result.estimates == Estimates(bin, @assumptions) and result.weights == @weights
+
   Contest { estimates: Estimates(bin, @assumptions), weights: @weights }
 }
 
@@ -61,32 +63,74 @@ pub proof fn repricing_moves_no_mark(board: Board, bin: Bin, unit_value: UnitVal
 
 // Falls back on the first, since another tab may have removed the one that's asked for.
 pub fn Board.sheet_or_first(self, id: Int) -> Sheet {
+  claim @sheets.has(result)
+  claim every sheet in @sheets {
+    if sheet.id == id { result == sheet }
+  }
+
   @sheets.first_where(sheet => sheet.id == id) else @sheets[0]
 }
 
 // Returns the new sheet's id.
 pub fn Board.add(edit self, bin: Bin) -> Int {
+  claim @sheets == old @sheets + [Sheet { id: result, bin }]
+  claim result == old @next_id and keeps_the_rest(self, old self)
+
   @sheets.push(Sheet { id: @next_id, bin })
   @next_id += 1
   @next_id - 1
 }
 
 pub fn Board.set_bin(edit self, id: Int, bin: Bin) {
+  claim @sheets
+    == (old @sheets).map(sheet => if sheet.id == id { Sheet { id, bin } } else { sheet })
+  claim keeps_the_rest(self, old self)
+
   at = @sheets.find_where(sheet => sheet.id == id) else return
   @sheets[at].bin = bin
 }
 
 pub fn Board.remove(edit self, id: Int) {
+  claim if old @sheets.size > 1 { @sheets == (old @sheets).filter(sheet => sheet.id != id) }
+  claim if old @sheets.size == 1 { @sheets == old @sheets }
+  claim keeps_the_rest(self, old self)
+
   at = @sheets.find_where(sheet => sheet.id == id) else return
   if @sheets.size > 1 { _ = @sheets.remove(at) }
 }
 
 // Puts a removed sheet back where it was. Ids aren't reused, so they give the order.
 pub fn Board.restore(edit self, removed: Sheet) {
+  spec is_back_already = any sheet in old @sheets { sheet.id == removed.id }
+
+  claim if is_back_already { identical(self, old self) }
+  claim if not is_back_already { is_permutation(@sheets, old @sheets + [removed]) }
+  claim keeps_the_rest(self, old self)
+
   if @sheets.any(sheet => sheet.id == removed.id) { return }
   @sheets.push(removed)
   @sheets.sort_by(sheet => sheet.id)
 
   // The board may have started over since the removal, if the browser's data was cleared.
   @next_id = max(@next_id, removed.id + 1)
+}
+
+// A change to one sheet leaves what they all share alone, and frees no id for another bin to take.
+spec fn keeps_the_rest(after: Board, before: Board) -> Bool {
+  after.weights == before.weights
+    and after.assumptions == before.assumptions
+    and after.next_id >= before.next_id
+}
+
+// Undo gives back the same sheets, in the same order.
+pub proof fn undo_loses_nothing(board: Board, id: Int) {
+  spec removed = board.sheet_or_first(id)
+  claim undone(board, removed).sheets == board.sheets
+}
+
+spec fn undone(board: Board, sheet: Sheet) -> Board {
+  var changed = board
+  changed.remove(sheet.id)
+  changed.restore(sheet)
+  changed
 }

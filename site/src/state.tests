@@ -1,4 +1,4 @@
-import test_tabs { css, open_tab }
+import test_tabs { css, open_tab, role }
 
 with test_tabs
 
@@ -22,6 +22,33 @@ test "two tabs that edit the same bin keep each other's changes" {
 
   second.type("Rough quantity", "700")
   expect first.value("Rough quantity") == "700"
+}
+
+test "two tabs that add, edit, remove and restore bins leave each other's alone" {
+  (first, second) = (open_tab("/"), open_tab("/"))
+  first.click("New bin")
+  second.click("New bin")
+  first.type("Item", "Rivets")
+  first.click("Remove bin")
+  second.type("Item", "Pins")
+  second.type("Rough quantity", "70")
+  second.click(role(:tab, "Flange nuts"))
+  second.click("Remove bin")
+  first.click("Undo")
+  first.type("Unit value", "3")
+
+  for tab in [first, second] {
+    expect tab.texts(css(".crew .item"))
+      == ["M6 washers", "Ball bearings", "Cable ties", "Odd springs", "Rivets", "Pins"]
+    expect tab.texts(css(".crew .stock")) == [
+      "About 2,400 at $0.04",
+      "About 180 at $12.50",
+      "About 20,000 at $0.008",
+      "About 60 at $0.35",
+      "About 2,400 at $3.00",
+      "About 70 at $0.04",
+    ]
+  }
 }
 
 test "saved text that breaks a rule gives the samples" {
