@@ -56,7 +56,7 @@ view Marks() {
   live marked = @stretches.filter(stretch => stretch.has_mark)
 
   for i, stretch in @marked key i {
-    <div class="mark" class.tall={i == 0} style.left="{stretch.left}%">
+    <div class="mark" class.tall={i == 0} style.left="{scale.position(stretch.left)}%">
       <span>{wording.mark(stretch.band)}</span>
     </div>
   }
@@ -81,7 +81,9 @@ view Ticks() {
 
 // A tie has a stripe for each of its methods.
 view Band(stretch: Stretch) {
-  <div class="band" style.left="{stretch.left}%" style.width="{stretch.right - stretch.left}%">
+  live left = scale.position(stretch.left)
+
+  <div class="band" style.left="{@left}%" style.width="{scale.position(stretch.right) - @left}%">
     for method in stretch.band.winners.methods() {
       <div class="stripe" data-method={method.name}></div>
     }

@@ -25,6 +25,7 @@ test "the keys stop at ticks and beside marks, and go no further than the ends" 
 }
 
 test "a tie at one value is drawn as one mark" {
-  drawn = lay_out(bands_with_tie).map(it => (it.left.round(), it.right.round(), it.has_mark))
+  drawn = lay_out(bands_with_tie)
+    .map(it => (position(it.left).round(), position(it.right).round(), it.has_mark))
   expect drawn == [(0.0, 43.0, false), (43.0, 43.0, true), (43.0, 71.0, false), (71.0, 100.0, true)]
 }
