@@ -10,14 +10,14 @@ pub fn Band.has(self, value: UnitValue) -> Bool { @from <= value <= @to }
 
 pub fn Band.is_tie_at_one_value(self) -> Bool { @from == @to and @winners.is_tie() }
 
-spec fn tells_the_truth(band: Band, contest: Contest) -> Bool {
+pub spec fn tells_the_truth(band: Band, contest: Contest) -> Bool {
   band.from <= band.to and every value: UnitValue {
     if band.has(value) { contest.winners(value) == band.winners }
   }
 }
 
 // Between two bands there's no gap and no overlap, and the winners really do change.
-spec fn meet_at_a_mark(left: Band, right: Band) -> Bool {
+pub spec fn meet_at_a_mark(left: Band, right: Band) -> Bool {
   right.from.units == left.to.units + 1 and right.winners != left.winners
 }
 

@@ -51,7 +51,7 @@ view Heading() {
   </header>
 }
 
-// Three scores make two marks at most. The first flag flies higher, so that it clears the second.
+// There are two marks at most (mark_count.stet). The first flag flies higher, to clear the second.
 view Marks() {
   live marked = @stretches.filter(stretch => stretch.has_mark)
 
