@@ -1,9 +1,10 @@
 // What the page tests share.
 import json
-import test_tabs { BrowserTab, open_blank_tab }
+import test_tabs { BrowserTab, css, open_blank_tab }
 import ./assumptions { Assumptions }
 import ./bin { Bin }
 import ./board { Board }
+import ./methods { Method }
 import ./scores { Figure, Weights }
 
 // The sample board, with this bin on its first sheet.
@@ -27,4 +28,9 @@ pub fn open_board(board: Board) -> BrowserTab {
 pub fn figures_in(text: Str) -> List<Figure> {
   bare = text.replace(",", "").replace("$", "").replace("%", "")
   bare.words().list().filter_map(word => Figure.read(word))
+}
+
+// The methods whose columns have a stamp on the open sheet.
+pub fn stamped(tab: BrowserTab) -> List<Method> {
+  Method.all.filter(method => tab.is_visible(css("[data-method={method.name}] .stamp")))
 }

@@ -1,4 +1,13 @@
-import test_tabs { css, open_tab }
+import test_tabs { BoundingBox, BrowserTab, css, open_tab }
+import ./assumptions { Assumptions, Hundredths }
+import ./bands { find_bands }
+import ./bin { Bin }
+import ./board { Board }
+import ./estimates { Tenths }
+import ./helpers { board_with, open_board, stamped }
+import ./methods { Method }
+import ./samples { washers }
+import ./scores { Weights }
 
 with test_tabs
 
@@ -88,5 +97,118 @@ test "the bands and the cursor are drawn to scale" {
     (frame.x + frame.width / 2.0, 2.193),
   ] {
     expect (x - (wood.x + wood.width * decades / 7.0)).abs() < 2.0
+  }
+}
+
+// Types each end of each band, and compares the stamps with the band's name, stripes and flag. The
+// places come from `lay_out`, which is proved.
+fn expect_true_ruler(tab: BrowserTab, board: Board) {
+  laid_out = scale.lay_out(find_bands(board.contest(board.sheets[0].bin)))
+  wood = tab.bounding_box(css(".wood"))
+  (names, boxes) = (tab.texts(css(".band")), tab.bounding_boxes(css(".band")))
+  expect names.size == laid_out.size
+
+  var flags = List<Text>()
+  for i, stretch in laid_out {
+    expect is_at(boxes[i].x, stretch.left, wood)
+    expect is_at(boxes[i].x + boxes[i].width, stretch.right, wood)
+    stripes = Method.all.filter(
+      method => tab.count(css(":nth-child({i + 1} of .band) [data-method={method.name}]")) == 1
+    )
+    name = stripes.map(method => ["Count all", "Weigh", "Trust packs"][Int(method)]).join(" / ")
+    expect names[i] == if stripes.size > 1 { "Tie: {name}" } else { name }
+
+    for value in [stretch.band.from, stretch.band.to] {
+      tab.type("Unit value", value.text().without_trailing_zeros())
+      expect stamped(tab) == stripes
+    }
+
+    if not stretch.has_mark { continue }
+    lead = if stripes.size == 1 {
+      "{name} from"
+    } else if stretch.band.from == stretch.band.to {
+      "Tie at"
+    } else {
+      "Tie from"
+    }
+
+    flags.push("{lead} {numbers.price(stretch.left)}")
+    expect is_at(tab.bounding_boxes(css(".mark"))[flags.size - 1].x + 1.0, stretch.left, wood)
+  }
+
+  expect tab.texts(css(".mark")) == flags
+  expect tab.count(css(".no-marks")) == Int(laid_out.size == 1)
+}
+
+// Whether `x` is within a pixel of a value's place, on a ruler of 7 powers of ten.
+fn is_at(x: F64, value: UnitValue, wood: BoundingBox) -> Bool {
+  (x - wood.x - wood.width * (F64(value).log10() + 3.0) / 7.0).abs() < 1.0
+}
+
+test "any ruler names the winners that typing gives, in their places" (
+  bin: Bin,
+  weights: Weights,
+  assumptions: Assumptions,
+) {
+  set_time_limit(120s)
+  board = board_with(bin, weights, assumptions)
+  expect_true_ruler(open_board(board), board)
+}
+
+// A method's minutes and pieces at risk. It scores the first, plus the second times the unit value.
+type Cost = (Tenths, Tenths)
+
+// Chooses the assumptions that give one sealed pack of 600 pieces these costs.
+fn board_costing(count: Cost, weigh: Cost, trust: Cost) -> Board {
+  seconds_per_piece = Hundredths.units(count.0.units)
+  hand_error = Hundredths.units(count.1.units * 1000 / 600)
+  bin = Bin { ..washers, quantity: 600, pack_size: 600, sealed_percent: 100 }
+  board_with(
+    bin,
+    Weights { minutes: 1, money: 1, packs: 0 },
+    Assumptions {
+      seconds_per_piece,
+      seconds_to_open_pack: 0,
+      hand_error,
+      seconds_to_set_up_scale: Hundredths.units(weigh.0.units * 600) - seconds_per_piece,
+      seconds_per_load: 0,
+      sample_size: 1,
+      weighing_error: Hundredths.units((weigh.1.units * 1000 - hand_error.units) / 599),
+      seconds_to_tally_pack: Hundredths.units(trust.0.units * 600),
+      pack_error: Hundredths.units(trust.1.units * 1000 / 600),
+    },
+  )
+}
+
+// Generated bins seldom have these: exact ties, ties at the ruler's ends, marks a tenth of a cent
+// apart, and two methods that cost the same. The costs are those of counting, weighing and
+// trusting.
+const rare_rulers: List<(Cost, Cost, Cost, List<Text>)> = [
+  ((40, 1), (20, 2), (10, 12), ["Tie at $1.00", "Tie at $20.00"]),
+  ((30, 1), (20, 6), (10, 11), ["Tie at $2.00"]),
+  ((60, 1), (1.1, 1), (1, 101), ["Tie at $0.001"]),
+  ((1010, 1), (10, 1.1), (50, 50), ["Tie at $10,000.00"]),
+  ((3009.9, 1), (10, 1.3), (50, 50), ["Count all from $9,999.667"]),
+  ((1.5, 1), (1.2, 101), (1, 201), ["Tie at $0.002", "Tie at $0.003"]),
+  ((1.8, 1), (1.3, 201), (1, 401), ["Weigh from $0.002", "Count all from $0.003"]),
+  ((10, 1), (10, 1), (1, 8), ["Tie from $1.286"]),
+  ((10, 1), (10, 1), (1, 10), ["Tie at $1.00"]),
+  ((1, 101), (1, 101), (1.2, 1), ["Tie at $0.001", "Tie at $0.002"]),
+  ((1, 8), (50, 50), (10, 1), ["Trust packs from $1.286"]),
+]
+
+test "a rare ruler is true too, and its flags stay clear of each other and in the window" {
+  set_time_limit(120s)
+  (count, weigh, trust, flags) = rare_rulers[each(0..rare_rulers.size)]
+  board = board_costing(count, weigh, trust)
+  tab = open_board(board)
+  expect tab.texts(css(".mark")) == flags
+  expect_true_ruler(tab, board)
+
+  for width in [1280, 320] {
+    tab.resize(width, 800)
+    boxes = tab.bounding_boxes(css(".mark span"))
+    expect boxes.all(box => box.x >= 0.0 and box.x + box.width <= F64(width))
+    expect boxes.size == 1 or not boxes[0].overlaps(boxes[1])
   }
 }
