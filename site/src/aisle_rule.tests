@@ -1,5 +1,8 @@
 import test_tabs { css, open_tab }
-import ./bin { Quantity, WholePercent }
+import ./assumptions { Assumptions }
+import ./bands { find_bands }
+import ./bin { Bin }
+import ./helpers { board_with, figures_in, open_board }
 import ./scores { Weights }
 
 with test_tabs
@@ -14,6 +17,8 @@ test "the washers give a rule in three lines" {
   expect tab.texts(css(".way"))
     == ["Trust sealed packs", "Weigh against a sample", "Count every piece"]
   expect tab.texts(css("[aria-current=true] .cost")) == ["5.1 min, about 42.6 pieces off"]
+  expect tab.texts(css(".cost"))[1..]
+    == ["9.2 min, about 19.1 pieces off", "42.5 min, about 4.8 pieces off"]
 }
 
 test "the rule names a tie, and a method that never wins" {
@@ -24,6 +29,9 @@ test "the rule names a tie, and a method that never wins" {
   expect tab.texts(css(".range")) == ["$0.001 to $10,000.00", "Nowhere on the ruler"]
   expect tab.texts(css(".way"))
     == ["Tie: count every piece or trust sealed packs", "Weigh against a sample"]
+
+  // 25 × 0.8 s + 300 s + 40 s is 360 s, and 0.2% of 25 + 0.8% of 35 is 0.33.
+  expect tab.texts(css(".unused small")) == ["6.0 min, about 0.4 pieces off"]
 }
 
 test "values can be tried without losing the bin's own" {
@@ -54,24 +62,30 @@ test "a typo doesn't turn a tried value into the bin's own" {
 }
 
 test "typing any price in the rule gives the winner beside it" (
-  quantity: Quantity,
-  sealed: WholePercent,
+  bin: Bin,
   weights: Weights,
+  assumptions: Assumptions,
 ) {
   set_time_limit(120s)
-  tab = open_tab("/")
-  tab.type("Rough quantity", "{quantity}")
-  tab.type("Still sealed", "{sealed}")
-  tab.type("Weight of minutes spent", "{weights.minutes}")
-  tab.type("Weight of money at risk", "{weights.money}")
-  tab.type("Weight of packs opened", "{weights.packs}")
+  board = board_with(bin, weights, assumptions)
+  tab = open_board(board)
 
-  ways = tab.texts(css(".way"))
-  for i, range in tab.texts(css(".range")) {
+  (ways, ranges) = (tab.texts(css(".way")), tab.texts(css(".range")))
+  for i, range in ranges {
     for word in range.words() {
       if not word.starts_with("$") { continue }
       tab.type("Unit value", word)
       expect tab.texts(css(".verdict")) == [ways[i]]
     }
   }
+
+  // A rule that left out a band, or part of one, would pass that too.
+  bands = find_bands(board.contest(bin))
+  for i, band in bands {
+    ends = if band.from == band.to { "{band.from}" } else { "{band.from} {band.to}" }
+    expect figures_in(ranges[i]) == figures_in(ends)
+  }
+
+  unused = Method.all.filter(method => bands.all(band => not band.winners.has(method)))
+  expect tab.texts(css(".unused .way")) == unused.map(method => "{method.title}")
 }
