@@ -1,4 +1,4 @@
-import test_tabs { css, open_tab }
+import test_tabs { css, open_tab, role }
 import ./assumptions { Assumptions }
 import ./bands { find_bands }
 import ./bin { Bin }
@@ -74,7 +74,7 @@ test "typing any price in the rule gives the winner beside it" (
   for i, range in ranges {
     for word in range.words() {
       if not word.starts_with("$") { continue }
-      tab.type("Unit value", word)
+      tab.type(role(:field, "Unit value"), word)
       expect tab.texts(css(".verdict")) == [ways[i]]
     }
   }

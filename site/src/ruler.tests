@@ -1,4 +1,4 @@
-import test_tabs { BoundingBox, BrowserTab, css, open_tab }
+import test_tabs { BoundingBox, BrowserTab, css, open_tab, role }
 import ./assumptions { Assumptions, Hundredths }
 import ./bands { find_bands }
 import ./bin { Bin }
@@ -119,7 +119,7 @@ fn expect_true_ruler(tab: BrowserTab, board: Board) {
     expect names[i] == if stripes.size > 1 { "Tie: {name}" } else { name }
 
     for value in [stretch.band.from, stretch.band.to] {
-      tab.type("Unit value", value.text().without_trailing_zeros())
+      tab.type(role(:field, "Unit value"), value.text().without_trailing_zeros())
       expect stamped(tab) == stripes
     }
 
