@@ -1,36 +1,8 @@
 // The last sheet, which tells the crew how to count every bin on the clipboard.
-import fields
 import icons { Icon }
 import extra/data_table
-import ./board { Board, Sheet }
-import ./methods { Method }
-import ./numbers
+import ./jobs { job_for }
 import ./state
-import ./wording
-
-data Job { id: Int, item: Text, stock: Text, method: Text, sole_winner: Method?, steps: Text }
-Job is fields.Fields
-
-fn job_for(sheet: Sheet, clipboard: Board) -> Job {
-  bin = sheet.bin
-  winners = clipboard.contest(bin).winners(bin.unit_value)
-
-  // Tied methods may come to the very same work, which then needs saying only once.
-  var choices = List<Text>()
-  for method in winners.methods() {
-    steps = wording.instructions(method.work(bin, clipboard.assumptions))
-    if not choices.has(steps) { choices.push(steps) }
-  }
-
-  Job {
-    id: sheet.id,
-    item: bin.title(),
-    stock: "About {bin.quantity.with_commas()} at {numbers.price(bin.unit_value)}",
-    method: wording.verdict(winners),
-    sole_winner: winners.sole(),
-    steps: choices.join(" Or: "),
-  }
-}
 
 pub view CrewList() {
   live jobs = state.clipboard.sheets.map(sheet => job_for(sheet, state.clipboard))

@@ -1,4 +1,8 @@
-import test_tabs { css, open_tab }
+import test_tabs { css, open_tab, role }
+import ./assumptions { Assumptions, Percent, Seconds }
+import ./bin { Bin }
+import ./helpers { board_with, open_board, stamped }
+import ./scores { Weights }
 
 with test_tabs
 
@@ -33,4 +37,46 @@ test "the weights apply to bins that aren't open" {
   tab = open_tab("/")
   tab.type("Weight of money at risk", "0")
   expect tab.texts(css(".crew .method"))[2] == "Trust sealed packs"
+}
+
+test "a tie between different work gives the crew both choices" {
+  tab = open_tab("/")
+  tab.type("Weight of minutes spent", "0")
+  tab.type("Weight of packs opened", "0")
+  tab.type("Error in a pack's label", "0.2")
+  expect tab.texts(css(".crew .method")).first() == "Tie: count every piece or trust sealed packs"
+  expect tab.texts(css(".crew .steps")).first()
+    == "Open 21 packs. Count 2,400 pieces by hand."
+      + " Or: Tally 21 sealed packs. Count 300 pieces by hand."
+}
+
+test "after the assumptions change, each row agrees with the stamp on that bin's own sheet" (
+  first: Bin,
+  second: Bin,
+  weights: Weights,
+  assumptions: Assumptions,
+  seconds_per_piece: Seconds,
+  pack_error: Percent,
+) {
+  set_time_limit(120s)
+  var board = board_with(first, weights, assumptions)
+  board.set_bin(1, second)
+  for id in [3, 4] { board.remove(id) }
+  tab = open_board(board)
+  tab.type(role(:field, "Time to count a piece"), "{seconds_per_piece}")
+  tab.type(role(:field, "Error in a pack's label"), "{pack_error}")
+
+  (orders, steps) = (tab.texts(css(".crew .method")), tab.texts(css(".crew .steps")))
+  expect orders.size == 3
+  for row, order in orders {
+    tab.click(css("[role=tab]:nth-child({row + 1})"))
+    winners = stamped(tab)
+    titles = winners.map(method => method.title).join(" or ")
+    expect order == if winners.size > 1 { "Tie: {titles.lower_ascii()}" } else { titles }
+
+    columns = tab.texts(css(".instructions"))
+    choices = steps[row].split_text(" Or: ").list()
+    expect winners.all(method => choices.count(choice => choice == columns[Int(method)]) == 1)
+    expect choices.all(choice => winners.any(method => choice == columns[Int(method)]))
+  }
 }
