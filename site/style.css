@@ -106,7 +106,8 @@ button.small:hover:enabled { background: var(--tint) }
   .paper { padding: 1.25rem 0.75rem }
 }
 
-@media (prefers-reduced-motion: reduce) {
+/* A stamp that lands just as printing begins would otherwise be caught while it's still invisible. */
+@media print, (prefers-reduced-motion: reduce) {
   * { animation: none !important; transition: none !important }
 }
 

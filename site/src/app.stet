@@ -9,6 +9,9 @@ import ./crew_list { CrewList }
 import ./ruler { Ruler }
 import ./state
 
+// No button prints a stamp for a value that's only being tried.
+claim before Window.print() { state.stop_trying() called }
+
 view Page() {
   <main class="board light">
     <div class="clip"></div>

@@ -46,6 +46,11 @@ label :global(small) { flex: 0 0 1.5rem }
 
 b { color: var(--ink); white-space: nowrap }
 
+/* Paper can't be scrolled, so there a field has room for 10,000,000. */
+@media print {
+  label { grid-template-columns: 1fr 8.5rem }
+}
+
 @media screen and (max-width: 50rem) {
   .groups { display: block }
   .group + .group { border-top: var(--thick-rule); border-left: 0 }

@@ -15,6 +15,13 @@ label + label { border-left: var(--thin-rule) }
 
 .printed { display: block; font-size: 0.8125rem }
 
+/* A field cuts a long name off, so paper gets it as text that wraps. */
+.full-name { display: block; line-height: 1.2; overflow-wrap: anywhere }
+
+@media screen {
+  .full-name { display: none }
+}
+
 @media screen and (max-width: 64rem) {
   .boxes { grid-template-columns: 1.2fr 1.15fr 1.15fr 1fr 0.85fr }
 }

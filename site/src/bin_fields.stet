@@ -11,11 +11,12 @@ pub view BinFields() {
       <input
         id="item"
         placeholder="Name this bin"
-        class="typed"
+        class="typed screen-only"
         autocomplete="off"
         value={state.bin.name}
         on.input={state.set_bin(Bin { ..state.written_bin, name: value })}
       />
+      <span class="typed full-name">{state.bin.title()}</span>
     </label>
     <label>
       <span class="printed">"Rough quantity"</span>

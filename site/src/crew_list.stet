@@ -4,6 +4,15 @@ import extra/data_table
 import ./jobs { job_for }
 import ./state
 
+// The page can't redraw while a handler is printing it, so it has to be ready beforehand.
+action print_sheets() {
+  skip if running
+
+  state.stop_trying()
+  await next_draw()
+  Window.print()
+}
+
 pub view CrewList() {
   live jobs = state.clipboard.sheets.map(sheet => job_for(sheet, state.clipboard))
   live columns = [
@@ -17,7 +26,7 @@ pub view CrewList() {
   <section class="paper crew" aria-label="Crew list">
     <header class="heading">
       <h2>"Crew list"</h2>
-      <button class="small screen-only" on.click={Window.print()}>
+      <button class="small screen-only" on.click={print_sheets()}>
         <Icon name={icons.printer}/>"Print the sheets"
       </button>
     </header>

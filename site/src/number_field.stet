@@ -42,6 +42,14 @@ pub view NumberField<T: Owned + Copy + Equal>(
     @typed = none
   }
 
+  // Ctrl+P leaves the focus in the field, and paper has to show the number that's in use.
+  task finish_before_printing {
+    run while @typed is not none
+
+    await Window.wait_for(["beforeprint"])
+    finish()
+  }
+
   <span class="entry">
     if not prefix.is_empty() { <span class="typed">{prefix}</span> }
     <input

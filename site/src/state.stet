@@ -36,6 +36,16 @@ pub fn set_unit_value(unit_value: UnitValue) {
 
 pub fn try_value(unit_value: UnitValue) { @tried_value = unit_value }
 
+pub fn stop_trying() { @tried_value = none }
+
+// On paper, a stamp for a tried value would contradict the crew list.
+task print_the_written_value {
+  loop {
+    await Window.wait_for(["beforeprint"])
+    stop_trying()
+  }
+}
+
 pub fn assume(changed: Assumptions) { @saved.change(it => it.assumptions = changed) }
 
 pub fn set_weight(criterion: Criterion, weight: Weight) {
