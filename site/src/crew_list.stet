@@ -1,7 +1,7 @@
 // The last sheet, which tells the crew how to count every bin on the clipboard.
 import icons { Icon }
 import extra/data_table
-import ./jobs { job_for }
+import ./jobs { Job, job_for }
 import ./state
 
 // The page can't redraw while a handler is printing it, so it has to be ready beforehand.
@@ -31,18 +31,24 @@ pub view CrewList() {
       </button>
     </header>
     <data_table.Table table={@table} label="How to count each bin" class="jobs">
-      view cell(job, field) {
-        match field {
-          "item" => <div>
-            <span class="typed item">{job.item}</span> <small class="stock">{job.stock}</small>
-          </div>
-          "method" => <span class="printed method" data-method={job.sole_winner?.name}>
-            {job.method}
-          </span>
-          "steps" => <span class="steps">{job.steps}</span>
-          else => <span class="blank"></span>
+      // The table's own body draws only the rows near the window, and paper needs them all.
+      view body() {
+        for index, position in @table.positions key position {
+          row = @table.row_at(position) else continue
+          <data_table.TableRow table={@table} index={index} row={row} cell={Cell}/>
         }
       }
     </data_table.Table>
   </section>
+}
+
+view Cell(job: Job, field: Text) {
+  match field {
+    "item" => <div>
+      <span class="typed item">{job.item}</span> <small class="stock">{job.stock}</small>
+    </div>
+    "method" => <span class="printed method" data-method={job.sole_winner?.name}>{job.method}</span>
+    "steps" => <span class="steps">{job.steps}</span>
+    else => <span class="blank"></span>
+  }
 }

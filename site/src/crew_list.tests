@@ -39,6 +39,19 @@ test "the weights apply to bins that aren't open" {
   expect tab.texts(css(".crew .method"))[2] == "Trust sealed packs"
 }
 
+test "sorting the list keeps each bin beside its method" {
+  tab = open_tab("/")
+  tab.click(role(:button, "Bin"))
+  expect tab.texts(css(".crew .item, .crew .method"))[..6] == [
+    "Ball bearings",
+    "Count every piece",
+    "Cable ties",
+    "Trust sealed packs",
+    "Flange nuts",
+    "Weigh against a sample",
+  ]
+}
+
 test "a tie between different work gives the crew both choices" {
   tab = open_tab("/")
   tab.type("Weight of minutes spent", "0")

@@ -53,11 +53,13 @@ test "the count sheet and its assumptions fit on one page" {
   expect fits_on_one_page(tab) and not tab.overflows_horizontally(css("html"))
 }
 
-// On screen, the table draws only the rows that are near the window.
 test "a long crew list is printed in full" {
   var board = Board()
   for number in 0..400 { _ = board.add(Bin { ..washers, name: "Bin {number}" }) }
   tab = open_board(board)
+
+  // The Print button gives the page no chance to draw more rows, so they have to be there already.
+  expect tab.count(css(".crew .item")) == 405
   print(tab)
   expect tab.texts(css(".crew .item")) == board.sheets.map(sheet => sheet.bin.name)
   (frame, rows) = (tab.bounding_box(css(".jobs")), tab.bounding_box(css(".jobs tbody")))
