@@ -97,6 +97,8 @@ proof fn gap_moves_one_way(
   spec risk_gap =
     contest.estimates.get(a).pieces_at_risk.units - contest.estimates.get(b).pieces_at_risk.units
   spec slope = risk_gap * contest.weights.money
+
+  // The gap changes at one rate, both below the value and above it.
   prove gap(contest, a, b, value) - gap(contest, a, b, low) == slope * (value.units - low.units)
-  prove gap(contest, a, b, high) - gap(contest, a, b, value) == slope * (high.units - value.units)
+    and gap(contest, a, b, high) - gap(contest, a, b, value) == slope * (high.units - value.units)
 }

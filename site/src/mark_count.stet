@@ -65,8 +65,11 @@ proof fn stage_of_next_band(contest: Contest, cheap: Band, dear: Band) {
   claim Int(cheap.is_tie_at_one_value()) <= stage(contest, cheap)
   claim stage(contest, cheap) + Int(has_mark) <= stage(contest, dear) <= 2
 
-  prove contest.winners(cheap.from) == cheap.winners and contest.winners(cheap.to) == cheap.winners
-  prove contest.winners(dear.from) == dear.winners and contest.winners(dear.to) == dear.winners
+  // Both ends of a band have its winners.
+  prove contest.winners(cheap.from) == cheap.winners
+    and contest.winners(cheap.to) == cheap.winners
+    and contest.winners(dear.from) == dear.winners
+    and contest.winners(dear.to) == dear.winners
 
   slower_rise_takes_over(contest, cheap.to, dear.from)
   if cheap.from < cheap.to { slower_rise_takes_over(contest, cheap.from, cheap.to) }

@@ -69,8 +69,10 @@ fn weighing_work(bin: Bin, assumptions: Assumptions) -> Work {
   loose_loads = loose_to_weigh.ceil_div(assumptions.pieces_per_load)
   packs_per_load = max(assumptions.pieces_per_load / bin.pack_size, 1)
   pack_loads = (bin.sealed_packs() - opened).ceil_div(packs_per_load)
+
+  // These are the two counts that `takes_fewest_loads` asks for.
   prove just_covers(loose_loads, assumptions.pieces_per_load, loose_to_weigh)
-  prove just_covers(pack_loads, packs_per_load, bin.sealed_packs() - opened)
+    and just_covers(pack_loads, packs_per_load, bin.sealed_packs() - opened)
 
   Work {
     pieces_counted: sample,

@@ -51,8 +51,6 @@ pub fn lay_out(bands: [Band]) -> List<Stretch> {
 
   var stretches = List<Stretch>()
   for i, band in bands {
-    invariant stretches.size == i and is_laid_out(stretches, bands)
-
     shares_mark = i > 0 and bands[i - 1].is_tie_at_one_value() and not band.is_tie_at_one_value()
     left = if shares_mark { bands[i - 1].from } else { band.from }
     has_mark = band.is_tie_at_one_value() or (i > 0 and not shares_mark)

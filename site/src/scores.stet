@@ -167,11 +167,12 @@ pub proof fn dearer_is_never_sloppier(
   claim contest.estimates.get(for_dear).pieces_at_risk
     <= contest.estimates.get(for_cheap).pieces_at_risk
 
-  // If the dear part's method were the riskier, the rise in value would only have set it back.
   spec extra_risk = contest.estimates.get(for_dear).pieces_at_risk.units
     - contest.estimates.get(for_cheap).pieces_at_risk.units
   spec cheap_gap = contest.score(for_dear, cheap).units - contest.score(for_cheap, cheap).units
   spec dear_gap = contest.score(for_dear, dear).units - contest.score(for_cheap, dear).units
   prove dear_gap <= 0 <= cheap_gap
+
+  // If the dear part's method were the riskier, the rise in value would only have set it back.
   prove dear_gap - cheap_gap == extra_risk * contest.weights.money * (dear.units - cheap.units)
 }
