@@ -1,0 +1,17 @@
+import ./assumptions { Assumptions }
+import ./methods { Method }
+
+// Returns the number that follows these words, or 0 if the orders have no such step.
+fn number_after(orders: Str, words: Str) -> Int {
+  rest = orders.cut_text("{words} ").1 else return 0
+  rest.cut(' ').0.replace(",", "").to_int() else panic("a step has no number")
+}
+
+test "the crew's orders give all of the work" (bin: Bin, rates: Assumptions, method: Method) {
+  work = method.work(bin, rates)
+  orders = instructions(work)
+  expect number_after(orders, "Tally") == work.packs_tallied
+  expect number_after(orders, "Open") == work.packs_opened
+  expect number_after(orders, "Count") == work.pieces_counted
+  expect number_after(orders, "Weigh the rest in") == work.scale_loads
+}
