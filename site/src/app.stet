@@ -9,7 +9,7 @@ import ./crew_list { CrewList }
 import ./ruler { Ruler }
 import ./state
 
-// No button prints a stamp for a value that's only being tried.
+// Any button that prints has to drop the tried value first.
 claim before Window.print() { state.stop_trying() called }
 
 view Page() {
