@@ -35,3 +35,13 @@ test "restoring the defaults moves the marks back, and can be undone" {
   tab.click("Undo")
   expect tab.value("Error in a pack's label") == "0"
 }
+
+test "Undo keeps an assumption that was typed after the defaults were restored" {
+  tab = open_tab("/")
+  tab.type("Error in a pack's label", "5")
+  tab.click("Restore defaults")
+  tab.type("Time to count a piece", "1.7")
+  tab.click("Undo")
+  expect tab.value("Error in a pack's label") == "5"
+  expect tab.value("Time to count a piece") == "1.7"
+}
