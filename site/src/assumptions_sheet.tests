@@ -1,4 +1,7 @@
 import test_tabs { css, open_tab }
+import ./helpers { board_with, open_board }
+import ./samples { washers }
+import ./scores { Weights }
 
 with test_tabs
 
@@ -44,4 +47,43 @@ test "Undo keeps an assumption that was typed after the defaults were restored" 
   tab.click("Undo")
   expect tab.value("Error in a pack's label") == "5"
   expect tab.value("Time to count a piece") == "1.7"
+}
+
+const labels: List<Text> = [
+  "Time to count a piece",
+  "Time to open and reseal a pack",
+  "Error in a hand count",
+  "Time to set up the scale",
+  "Time to weigh a load",
+  "Size of a load",
+  "Size of the sample",
+  "Error with that sample",
+  "Time to tally a pack",
+  "Error in a pack's label",
+]
+
+// Every field accepts these numbers.
+type Entry { line: Int where 0 <= it < 10, number: Int where 1 <= it <= 100, is_in_other_tab: Bool }
+type Entries = List<Entry> where it.size <= 3
+
+test "Undo brings back each assumption, except those that either tab has changed since" (
+  hers: Assumptions,
+  entries: Entries,
+) {
+  if hers == Assumptions {} { return }
+  (tab, other_tab) = (open_board(board_with(washers, Weights {}, hers)), open_tab("/"))
+  before = labels.map(label => tab.value(label))
+  tab.click("Restore defaults")
+  defaults = labels.map(label => tab.value(label))
+
+  var expected = copy before
+  for entry in entries {
+    (line, text) = (entry.line, "{entry.number}")
+    typist = if entry.is_in_other_tab { other_tab } else { tab }
+    typist.type(labels[line], text)
+    expected[line] = if text == defaults[line] { before[line] } else { text }
+  }
+
+  tab.click("Undo")
+  expect labels.map(label => tab.value(label)) == expected
 }
