@@ -15,7 +15,7 @@ action restore_defaults() {
   before = @assumed
   state.assume(Assumptions {})
   if await toasts.show_with_button("The assumptions are back to their defaults.", "Undo") {
-    state.assume(before)
+    state.undo_reset(before)
   }
 }
 

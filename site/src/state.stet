@@ -48,6 +48,8 @@ task print_the_written_value {
 
 pub fn assume(changed: Assumptions) { @saved.change(it => it.assumptions = changed) }
 
+pub fn undo_reset(before: Assumptions) { @saved.change(it => it.assumptions.undo_reset(before)) }
+
 pub fn set_weight(criterion: Criterion, weight: Weight) {
   @saved.change(it => it.weights.set(criterion, weight))
 }
