@@ -67,3 +67,16 @@ test "a bin that's restored after the browser's data was cleared keeps a sheet t
   tab.type("Item", "Pins")
   expect tab.texts(css(".crew .item"))[5..] == ["Rivets", "Pins"]
 }
+
+test "Undo brings a bin back even if a new one has taken its id" {
+  tab = open_tab("/")
+  tab.click("New bin")
+  tab.type("Item", "Rivets")
+  tab.click("Remove bin")
+  tab.store(:local, "board", none)
+  tab.click("New bin")
+  tab.type("Item", "Pins")
+  tab.click("Undo")
+  expect tab.texts(css(".crew .item"))[5..] == ["Pins", "Rivets"]
+  expect tab.value("Item") == "Rivets"
+}
