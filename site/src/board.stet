@@ -103,6 +103,10 @@ pub fn Board.remove(edit self, id: Int) {
 pub fn Board.restore(edit self, removed: Sheet) {
   spec is_back_already = any sheet in old @sheets { sheet.id == removed.id }
 
+  // Whatever has happened to the board meanwhile, she gets her bin back and loses no other.
+  claim any sheet in @sheets { sheet.bin == removed.bin }
+  claim every sheet in old @sheets { @sheets.has(sheet) }
+
   claim if is_back_already { identical(self, old self) }
   claim if not is_back_already { is_permutation(@sheets, old @sheets + [removed]) }
   claim keeps_the_rest(self, old self)
