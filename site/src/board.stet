@@ -99,24 +99,27 @@ pub fn Board.remove(edit self, id: Int) {
   if @sheets.size > 1 { _ = @sheets.remove(at) }
 }
 
-// Puts a removed sheet back where it was. Ids aren't reused, so they give the order.
-pub fn Board.restore(edit self, removed: Sheet) {
-  spec is_back_already = any sheet in old @sheets { sheet.id == removed.id }
+// Puts a removed sheet back where it was, since the ids give the order, and returns its id. If the
+// browser's data was cleared meanwhile, another bin may have that id, and this one then goes last.
+pub fn Board.restore(edit self, removed: Sheet) -> Int {
+  spec is_back_already = (old @sheets).has(removed)
+  spec restored = Sheet { id: result, bin: removed.bin }
 
   // Whatever has happened to the board meanwhile, she gets her bin back and loses no other.
-  claim any sheet in @sheets { sheet.bin == removed.bin }
+  claim @sheets.has(restored)
   claim every sheet in old @sheets { @sheets.has(sheet) }
 
   claim if is_back_already { identical(self, old self) }
-  claim if not is_back_already { is_permutation(@sheets, old @sheets + [removed]) }
+  claim if not is_back_already { is_permutation(@sheets, old @sheets + [restored]) }
   claim keeps_the_rest(self, old self)
 
-  if @sheets.any(sheet => sheet.id == removed.id) { return }
+  if @sheets.has(removed) { return removed.id }
+  if @sheets.any(sheet => sheet.id == removed.id) { return @add(removed.bin) }
+
   @sheets.push(removed)
   @sheets.sort_by(sheet => sheet.id)
-
-  // The board may have started over since the removal, if the browser's data was cleared.
   @next_id = max(@next_id, removed.id + 1)
+  removed.id
 }
 
 // A change to one sheet leaves what they all share alone, and frees no id for another bin to take.
@@ -135,6 +138,6 @@ pub proof fn undo_loses_nothing(board: Board, id: Int) {
 spec fn undone(board: Board, sheet: Sheet) -> Board {
   var changed = board
   changed.remove(sheet.id)
-  changed.restore(sheet)
+  _ = changed.restore(sheet)
   changed
 }

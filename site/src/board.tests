@@ -5,8 +5,8 @@ test "a removed sheet goes back in its place once, even after another was added"
   last = board.sheet_or_first(4)
   board.remove(4)
   expect board.add(samples.washers) == 5
-  board.restore(last)
-  board.restore(last)
+  expect board.restore(last) == 4
+  expect board.restore(last) == 4
   expect ids(board) == [0, 1, 2, 3, 4, 5]
 }
 

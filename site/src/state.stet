@@ -72,7 +72,4 @@ pub fn remove_open_sheet() {
   open(neighbor.id)
 }
 
-pub fn restore(removed: Sheet) {
-  @saved.change(it => it.restore(removed))
-  open(removed.id)
-}
+pub fn restore(removed: Sheet) { open(@saved.change(it => it.restore(removed))) }
