@@ -61,7 +61,7 @@ test "a bin that's restored after the browser's data was cleared keeps a sheet t
   tab.click("New bin")
   tab.type("Item", "Rivets")
   tab.click("Remove bin")
-  tab.store(:local, "board", none)
+  tab.store(:unsent, "board", none)
   tab.click("Undo")
   tab.click("New bin")
   tab.type("Item", "Pins")
@@ -73,7 +73,7 @@ test "Undo brings a bin back even if a new one has taken its id" {
   tab.click("New bin")
   tab.type("Item", "Rivets")
   tab.click("Remove bin")
-  tab.store(:local, "board", none)
+  tab.store(:unsent, "board", none)
   tab.click("New bin")
   tab.type("Item", "Pins")
   tab.click("Undo")

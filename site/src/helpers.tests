@@ -1,6 +1,6 @@
 // What the page tests share.
 import json
-import test_tabs { BrowserTab, css, open_blank_tab }
+import test_tabs { BrowserTab, css, open_tab }
 import ./assumptions { Assumptions }
 import ./bin { Bin }
 import ./board { Board }
@@ -18,9 +18,8 @@ pub fn board_with(bin: Bin, weights: Weights, assumptions: Assumptions) -> Board
 
 // Opens the page on a saved board, which is much quicker than typing it in.
 pub fn open_board(board: Board) -> BrowserTab {
-  tab = open_blank_tab()
-  tab.store(:local, "board", json.encode(board))
-  tab.visit("/")
+  tab = open_tab("/")
+  tab.store(:unsent, "board", json.encode(board))
   tab
 }
 

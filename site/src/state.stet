@@ -6,7 +6,13 @@ import ./bin { Bin, UnitValue }
 import ./board { Board, Sheet }
 import ./scores { Criterion, Weight }
 
-live saved = storage.slot("board", Board(), on.outside_change: @tried_value = none)
+// Only the area :unsent outlasts a killed browser. Earlier builds saved in :local, so that board
+// stands in until the first change.
+live saved_earlier = storage.slot("board", Board())
+
+live saved =
+  storage.slot("board", @saved_earlier.value, area: :unsent, on.outside_change: @tried_value = none)
+
 live open_id = storage.slot("open-sheet", 0, area: :tab)
 
 // A value that's tried on the ruler shows all over the sheet, but doesn't replace the bin's own.

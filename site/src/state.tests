@@ -1,4 +1,8 @@
+import json
 import test_tabs { css, open_tab, role }
+import ./helpers { board_with }
+import ./samples { washers }
+import ./scores { Weights }
 
 with test_tabs
 
@@ -54,7 +58,7 @@ test "two tabs that add, edit, remove and restore bins leave each other's alone"
 test "saved text that breaks a rule gives the samples" {
   tab = open_tab("/")
   tab.type("Pack size", "77")
-  text = tab.stored(:local, "board") else panic("nothing was saved")
+  text = tab.stored(:unsent, "board") else panic("nothing was saved")
   for damaged in [
     text.replace("77", "0"),
     text.replace(`"id":1`, `"id":0`),
@@ -62,7 +66,7 @@ test "saved text that breaks a rule gives the samples" {
     `{"stet_version":2,"sheets":[],"next_id":0}`,
     "rubbish",
   ] {
-    tab.store(:local, "board", damaged)
+    tab.store(:unsent, "board", damaged)
     tab.reload()
     expect tab.value("Pack size") == "100"
   }
@@ -81,4 +85,15 @@ test "what the first version saved is still read" {
   tab.store(:local, "board", `{"sheets":[{"id":7,"bin":` + pins + `}],"next_id":8}`)
   tab.reload()
   expect tab.texts(css(".crew .item, .crew .stock")) == ["Pins", "About 900 at $0.125"]
+}
+
+test "a board that an earlier build saved is carried on from" {
+  board = board_with(Bin { ..washers, name: "Pins" }, Weights {}, Assumptions { sample_size: 7 })
+  tab = open_tab("/")
+  tab.store(:local, "board", json.encode(board))
+  tab.reload()
+  tab.type("Pack size", "30")
+  tab.reload()
+  expect tab.value("Item") == "Pins" and tab.value("Size of the sample") == "7"
+  expect tab.value("Pack size") == "30"
 }
