@@ -97,3 +97,13 @@ test "a board that an earlier build saved is carried on from" {
   expect tab.value("Item") == "Pins" and tab.value("Size of the sample") == "7"
   expect tab.value("Pack size") == "30"
 }
+
+test "the page says so when it can't read the saved board, until that's replaced" {
+  tab = open_tab("/")
+  expect not tab.is_visible(css(".unreadable"))
+  tab.store(:unsent, "board", `{"stet_version":3,"bins":[]}`)
+  tab.reload()
+  expect tab.is_visible(css(".unreadable"))
+  tab.type("Pack size", "30")
+  expect not tab.is_visible(css(".unreadable"))
+}
