@@ -1,4 +1,5 @@
 import json
+import sim
 import test_tabs { css, open_tab, role }
 import ./helpers { board_with }
 import ./samples { washers }
@@ -106,4 +107,21 @@ test "the page says so when it can't read the saved board, until that's replaced
   expect tab.is_visible(css(".unreadable"))
   tab.type("Pack size", "30")
   expect not tab.is_visible(css(".unreadable"))
+}
+
+test "any saved board is shown, or else there's a warning" (
+  bin: Bin,
+  is_cut_short: Bool,
+  is_from_earlier_build: Bool,
+) {
+  text = json.encode(board_with(bin, Weights {}, Assumptions {}))
+  tab = open_tab("/")
+  tab.store(
+    if is_from_earlier_build { :local } else { :unsent },
+    "board",
+    if is_cut_short { text.first_bytes(Sim.below(text.size - 1) + 1) } else { text },
+  )
+  tab.reload()
+  expect tab.is_visible(css(".unreadable")) == is_cut_short
+  expect is_cut_short or tab.value(role(:field, "Pack size")) == bin.pack_size.with_commas()
 }
