@@ -40,6 +40,8 @@ h1 { font-size: clamp(1.5rem, 5vw, 2.25rem); line-height: 1.1 }
 .form-number { flex: none; font-size: 0.8125rem; line-height: 1.25; text-align: right }
 .form-number b { display: block; color: var(--red); font-size: 1.25rem }
 
+.unreadable { padding: 0.5rem 0.75rem; background: var(--red); color: white }
+
 @media screen and (max-width: 50rem) {
   .board { margin-bottom: 0; padding-inline: 0.35rem }
   .form-number { display: none }

@@ -17,6 +17,11 @@ view Page() {
     <div class="clip"></div>
     <div class="paper">
       <Masthead/>
+      if state.is_unreadable {
+        <p class="unreadable" role="alert">
+          "Your saved sheets couldn't be read, so these aren't your latest. Changing anything here replaces them."
+        </p>
+      }
       <BinTabs/>
       <tabs.Panel id="bins" class="open-sheet">
         <BinFields key={state.sheet.id}/>

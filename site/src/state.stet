@@ -18,6 +18,9 @@ live open_id = storage.slot("open-sheet", 0, area: :tab)
 // A value that's tried on the ruler shows all over the sheet, but doesn't replace the bin's own.
 var tried_value: UnitValue? = none
 
+pub live is_unreadable =
+  @saved.is_unreadable or (@saved.found is none and @saved_earlier.is_unreadable)
+
 pub live clipboard = @saved.value
 pub live weights = @clipboard.weights
 pub live assumptions = @clipboard.assumptions
