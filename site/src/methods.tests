@@ -21,9 +21,11 @@ test "weighing opens enough small packs to make up its sample" {
   expect Method.weigh.work(bin, usual).packs_opened == 3
 }
 
-test "a pack that's larger than a load is weighed by itself" {
+// After the sample there are 2,975 pieces to weigh, and the scale takes 500.
+test "packs that are too big for the scale are opened, and weighed loose" {
   bin = Bin { ..washers, quantity: 3000, pack_size: 1000, sealed_percent: 100 }
-  expect Method.weigh.work(bin, usual).scale_loads == 4
+  work = Method.weigh.work(bin, usual)
+  expect work.scale_loads == 6 and work.packs_opened == 3
 }
 
 test "a bin that's smaller than the sample has nothing left to weigh" {
