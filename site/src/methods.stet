@@ -40,10 +40,12 @@ pub fn Method.work(self, bin: Bin, assumptions: Assumptions) -> Work {
   claim if self == :weigh { opens_fewest_packs(result, bin) }
   claim if self == :weigh { takes_fewest_loads(result, bin, assumptions.pieces_per_load) }
 
-  // No load is empty, and none has to be overfilled, unless by a single pack.
+  // No load is empty, and none is more than the scale takes.
   claim result.scale_loads <= result.pieces_weighed
-  claim result.pieces_weighed
-    <= result.scale_loads * max(assumptions.pieces_per_load, bin.pack_size)
+  claim result.pieces_weighed <= result.scale_loads * assumptions.pieces_per_load
+  claim if self == :weigh and result.packs_opened < bin.sealed_packs() {
+    bin.pack_size <= assumptions.pieces_per_load
+  }
 
   match self {
     :count => Work { pieces_counted: bin.quantity, packs_opened: bin.sealed_packs() }
