@@ -37,7 +37,7 @@ pub fn Method.work(self, bin: Bin, assumptions: Assumptions) -> Work {
   claim result.packs_tallied == if self == :trust { bin.sealed_packs() } else { 0 }
   claim result.pieces_trusted == result.packs_tallied * bin.pack_size
   claim result.scale_setups == if self == :weigh { 1 } else { 0 }
-  claim if self == :weigh { opens_fewest_packs(result, bin) }
+  claim if self == :weigh { opens_fewest_packs(result, bin, assumptions.pieces_per_load) }
   claim if self == :weigh { takes_fewest_loads(result, bin, assumptions.pieces_per_load) }
 
   // No load is empty, and none is more than the scale takes.
@@ -59,13 +59,17 @@ pub fn Method.work(self, bin: Bin, assumptions: Assumptions) -> Work {
 }
 
 // Packs are weighed sealed. One is opened to find what its wrapping weighs, and more only if
-// they're needed to make up the sample.
+// they're needed to make up the sample. Packs that are too big for the scale are all opened.
 fn weighing_work(bin: Bin, assumptions: Assumptions) -> Work {
   claim takes_fewest_loads(result, bin, assumptions.pieces_per_load)
 
   sample = min(assumptions.sample_size, bin.quantity)
   shortfall = max(sample - bin.loose_pieces(), 0)
-  opened = min(max(shortfall.ceil_div(bin.pack_size), 1), bin.sealed_packs())
+  opened = if bin.pack_size > assumptions.pieces_per_load {
+    bin.sealed_packs()
+  } else {
+    min(max(shortfall.ceil_div(bin.pack_size), 1), bin.sealed_packs())
+  }
 
   loose_to_weigh = bin.loose_pieces() + opened * bin.pack_size - sample
   loose_loads = loose_to_weigh.ceil_div(assumptions.pieces_per_load)
@@ -85,8 +89,10 @@ fn weighing_work(bin: Bin, assumptions: Assumptions) -> Work {
   }
 }
 
-// One is opened if there's one to open. Any more are opened only if the sample would fall short.
-spec fn opens_fewest_packs(work: Work, bin: Bin) -> Bool {
+// One is opened if there's one to open. Any more are opened only if the sample would fall short,
+// or they don't fit on the scale.
+spec fn opens_fewest_packs(work: Work, bin: Bin, pieces_per_load: Quantity) -> Bool {
+  if bin.pack_size > pieces_per_load { return work.packs_opened == bin.sealed_packs() }
   if work.packs_opened <= 1 { return work.packs_opened == min(bin.sealed_packs(), 1) }
   bin.loose_pieces() + (work.packs_opened - 1) * bin.pack_size < work.pieces_counted
 }

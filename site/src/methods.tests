@@ -48,7 +48,8 @@ fn act_out(method: Method, bin: Bin, rates: Assumptions) -> Work {
 
   var work = Work { pieces_counted: 0 }
   while packs > 0 and method != :trust {
-    if method == :weigh and work.packs_opened > 0 and loose >= rates.sample_size { break }
+    has_sample = work.packs_opened > 0 and loose >= rates.sample_size
+    if method == :weigh and has_sample and bin.pack_size <= rates.pieces_per_load { break }
     packs -= 1
     loose += bin.pack_size
     work.packs_opened += 1
