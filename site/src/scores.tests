@@ -30,3 +30,11 @@ test "with nothing sealed, counting and trusting tie" {
   winners = contest_for(Bin { ..washers, sealed_percent: 0 }, Weights {}).winners(5)
   expect winners == Winners { count: true, trust: true } and winners.is_tie()
 }
+
+// Trusting risks 2% of 5 pieces, or $50, and counting risks 0.2%, or $5, for half a minute's work.
+test "a few dear parts are counted, and don't tie with a count that's ten times as risky" {
+  bin = Bin { ..washers, quantity: 5, pack_size: 5, sealed_percent: 100 }
+  weights = each(Weights {}, Weights { minutes: 0, packs: 0 })
+  winners = contest_for(bin, weights).winners(500)
+  expect winners.count and not winners.trust
+}
