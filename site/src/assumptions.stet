@@ -28,7 +28,11 @@ pub fn Assumptions.undo_reset(edit self, before: Assumptions) {
   put_back(edit @seconds_per_piece, reset.seconds_per_piece, before.seconds_per_piece)
   put_back(edit @seconds_to_open_pack, reset.seconds_to_open_pack, before.seconds_to_open_pack)
   put_back(edit @hand_error, reset.hand_error, before.hand_error)
-  put_back(edit @seconds_to_set_up_scale, reset.seconds_to_set_up_scale, before.seconds_to_set_up_scale)
+  put_back(
+    edit @seconds_to_set_up_scale,
+    reset.seconds_to_set_up_scale,
+    before.seconds_to_set_up_scale,
+  )
   put_back(edit @seconds_per_load, reset.seconds_per_load, before.seconds_per_load)
   put_back(edit @pieces_per_load, reset.pieces_per_load, before.pieces_per_load)
   put_back(edit @sample_size, reset.sample_size, before.sample_size)
