@@ -59,18 +59,25 @@ fn estimate(work: Work, assumptions: Assumptions) -> Estimate {
 // Each figure is the exact sum, rounded up to a tenth. Rates are in hundredths, so a tenth of a
 // minute is 600 of a time's units, and a tenth of a piece is 1,000 of a percentage's.
 spec fn is_cost_of(cost: Estimate, work: Work, rates: Assumptions) -> Bool {
-  time = work.pieces_counted * rates.seconds_per_piece.units
+  just_covers(cost.minutes.units, 600, exact_time(work, rates))
+    and just_covers(cost.pieces_at_risk.units, 1000, exact_error(work, rates))
+    and cost.packs_opened == work.packs_opened
+}
+
+// This is in hundredths of a second.
+pub spec fn exact_time(work: Work, rates: Assumptions) -> Int {
+  work.pieces_counted * rates.seconds_per_piece.units
     + work.packs_opened * rates.seconds_to_open_pack.units
     + work.packs_tallied * rates.seconds_to_tally_pack.units
     + work.scale_setups * rates.seconds_to_set_up_scale.units
     + work.scale_loads * rates.seconds_per_load.units
-  error = work.pieces_counted * rates.hand_error.units
+}
+
+// This is in hundredths of a percent of a piece.
+pub spec fn exact_error(work: Work, rates: Assumptions) -> Int {
+  work.pieces_counted * rates.hand_error.units
     + work.pieces_weighed * rates.weighing_error.units
     + work.pieces_trusted * rates.pack_error.units
-
-  just_covers(cost.minutes.units, 600, time)
-    and just_covers(cost.pieces_at_risk.units, 1000, error)
-    and cost.packs_opened == work.packs_opened
 }
 
 // A count that can go wrong is never shown as safe, nor as risking more than the bin holds.

@@ -1,6 +1,7 @@
 // The weighted comparison. A score counts what a method costs, so the lowest one wins.
-import ./bin { UnitValue }
-import ./estimates { Estimates }
+import ./assumptions { Assumptions }
+import ./bin { Bin, UnitValue }
+import ./estimates { Estimates, exact_error, exact_time }
 import ./methods { Method }
 
 pub table Criterion | title: Str      | unit: Str {
@@ -175,4 +176,35 @@ pub proof fn dearer_is_never_sloppier(
 
   // If the dear part's method were the riskier, the rise in value would only have set it back.
   prove dear_gap - cheap_gap == extra_risk * contest.weights.money * (dear.units - cheap.units)
+}
+
+// However dear the part, rounding only decides between methods that are within six seconds' work
+// of each other. An error rate with two decimals can add a thousandth of a piece to that.
+pub proof fn rounding_only_decides_near_ties(
+  bin: Bin,
+  rates: Assumptions,
+  weights: Weights,
+  winner: Method,
+  other: Method,
+) {
+  spec has_two_decimals = rates.hand_error.units % 10 != 0
+    or rates.weighing_error.units % 10 != 0
+    or rates.pack_error.units % 10 != 0
+  spec six_seconds = fine_point / 10 * weights.minutes
+  spec thousandth_of_a_piece = fine_point / 1_000_000 * bin.unit_value.units * weights.money
+
+  require Contest { estimates: Estimates(bin, rates), weights }.winners(bin.unit_value).has(winner)
+
+  claim unrounded_score(winner, bin, rates, weights) - unrounded_score(other, bin, rates, weights)
+    <= six_seconds + (if has_two_decimals { thousandth_of_a_piece } else { 0 })
+}
+
+// A point is cut into this many parts, so that an unrounded score is a whole number of them.
+const fine_point = 30_000_000
+
+spec fn unrounded_score(method: Method, bin: Bin, rates: Assumptions, weights: Weights) -> Int {
+  work = method.work(bin, rates)
+  fine_point / 6000 * exact_time(work, rates) * weights.minutes
+    + fine_point / 10_000_000 * exact_error(work, rates) * bin.unit_value.units * weights.money
+    + fine_point * work.packs_opened * weights.packs
 }
