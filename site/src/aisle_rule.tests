@@ -12,13 +12,12 @@ test "the washers give a rule in three lines" {
   expect tab.texts(css(".scope")) == [
     "For any bin of about 2,400 pieces in packs of 100, with 90% still sealed, go by the unit value.",
   ]
-  expect tab.texts(css(".range"))
-    == ["$0.001 to $0.156", "$0.157 to $2.422", "$2.423 to $10,000.00"]
+  expect tab.texts(css(".range")) == ["$0.001 to $0.156", "$0.157 to $2.43", "$2.431 to $10,000.00"]
   expect tab.texts(css(".way"))
     == ["Trust sealed packs", "Weigh against a sample", "Count every piece"]
   expect tab.texts(css("[aria-current=true] .cost")) == ["5.1 min, about 42.6 pieces off"]
   expect tab.texts(css(".cost"))[1..]
-    == ["9.2 min, about 19.1 pieces off", "42.5 min, about 4.8 pieces off"]
+    == ["9.2 min, about 19.05 pieces off", "42.5 min, about 4.8 pieces off"]
 }
 
 test "the rule names a tie, and a method that never wins" {
@@ -31,7 +30,7 @@ test "the rule names a tie, and a method that never wins" {
     == ["Tie: count every piece or trust sealed packs", "Weigh against a sample"]
 
   // 25 × 0.8 s + 300 s + 40 s is 360 s, and 0.2% of 25 + 0.8% of 35 is 0.33.
-  expect tab.texts(css(".unused small")) == ["6.0 min, about 0.4 pieces off"]
+  expect tab.texts(css(".unused small")) == ["6.0 min, about 0.33 pieces off"]
 }
 
 test "values can be tried without losing the bin's own" {
@@ -45,9 +44,9 @@ test "values can be tried without losing the bin's own" {
 
 test "keeping a tried value, or typing another, makes it the bin's own" {
   tab = open_tab("/")
-  tab.click("Try $2.423")
-  tab.click("Keep $2.423")
-  expect tab.texts(css(".cursor")) == ["This bin $2.423"]
+  tab.click("Try $2.431")
+  tab.click("Keep $2.431")
+  expect tab.texts(css(".cursor")) == ["This bin $2.431"]
   tab.click("Try $0.157")
   tab.type("Unit value", "7")
   expect tab.texts(css(".cursor")) == ["This bin $7.00"]
@@ -55,8 +54,8 @@ test "keeping a tried value, or typing another, makes it the bin's own" {
 
 test "a typo doesn't turn a tried value into the bin's own" {
   tab = open_tab("/")
-  tab.click("Try $2.423")
-  tab.type("Unit value", "2.423x")
+  tab.click("Try $2.431")
+  tab.type("Unit value", "2.431x")
   tab.press("enter")
   expect tab.texts(css(".cursor")) == ["This bin $0.04"]
 }

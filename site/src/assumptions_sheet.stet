@@ -32,7 +32,7 @@ pub view AssumptionsSheet() {
       </button>
     </header>
     <p class="note">
-      "These start as guesses, so time your crew and write in your own. They apply to every bin. Minutes and pieces are rounded up to a tenth."
+      "These start as guesses, so time your crew and write in your own. They apply to every bin. Minutes are rounded up to a tenth, and pieces to a thousandth."
     </p>
     <div class="groups">
       <Group method={:count} title="By hand"><ByHand/></Group>
@@ -57,7 +57,7 @@ view Group(method: Method, title: Str, children: view()) {
       <small>
         {workings.error(@work, @assumed)}
         " → "
-        <b>"{@estimate.pieces_at_risk.text().with_commas()} pieces"</b>
+        <b>"{numbers.pieces(@estimate.pieces_at_risk)} pieces"</b>
       </small>
     </div>
   </div>

@@ -4,14 +4,14 @@ import ./estimates { Estimate, Estimates }
 import ./samples { washers }
 import ./scores { Weights }
 
-// Trusting scores 20.4 + 213v, weighing 38.8 + 95.5v and counting 212 + 24v. They cross at
-// 18.4 / 117.5 = 0.1566 and at 173.2 / 71.5 = 2.4224.
+// Trusting scores 20.4 + 213v, weighing 38.8 + 95.25v and counting 212 + 24v. They cross at
+// 18.4 / 117.75 = 0.1563 and at 173.2 / 71.25 = 2.4309.
 test "the washers' bands, worked out by hand" {
   contest = Contest { estimates: Estimates(washers, Assumptions {}), weights: Weights {} }
   expect find_bands(contest) == [
     Band { from: 0.001, to: 0.156, winners: Winners { trust: true } },
-    Band { from: 0.157, to: 2.422, winners: Winners { weigh: true } },
-    Band { from: 2.423, to: 10_000, winners: Winners { count: true } },
+    Band { from: 0.157, to: 2.43, winners: Winners { weigh: true } },
+    Band { from: 2.431, to: 10_000, winners: Winners { count: true } },
   ]
 }
 

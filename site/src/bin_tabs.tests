@@ -17,7 +17,7 @@ test "the samples show each method winning, and a tie" {
 
 test "a half-typed or tried value doesn't follow to another bin" {
   tab = open_tab("/")
-  tab.click("Try $2.423")
+  tab.click("Try $2.431")
   tab.type("Rough quantity", "12x")
   tab.click(role(:tab, "Flange nuts"))
   expect tab.value("Rough quantity") == "5,000" and tab.value("Unit value") == "0.22"

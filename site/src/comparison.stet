@@ -105,7 +105,7 @@ view Measure(method: Method, criterion: Criterion) {
     :minutes => "{@estimate.minutes.text().with_commas()} min"
     :money => {
       <small>
-        "{@estimate.pieces_at_risk.text().with_commas()} pieces off at {numbers.price(@value)} "
+        "{numbers.pieces(@estimate.pieces_at_risk)} pieces off at {numbers.price(@value)} "
       </small>
       "${numbers.exact(state.contest.measure(method, :money, @value))}"
     }

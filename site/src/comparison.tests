@@ -16,19 +16,19 @@ test "the washers' columns show their workings, parts and scores" {
     "Tally 21 sealed packs. Count 300 pieces by hand.",
   ]
   expect tab.texts(css("[data-method=weigh] .working"))
-    == ["9.2 min × 4", "19.1 pieces off at $0.04 $0.764 × 5", "1 pack × 2"]
+    == ["9.2 min × 4", "19.05 pieces off at $0.04 $0.762 × 5", "1 pack × 2"]
   expect tab.texts(css(".part"))
-    == ["170.00", "36.80", "20.40", "0.96", "3.82", "8.52", "42.00", "2.00", "0.00"]
-  expect tab.texts(css(".score")) == ["212.96", "42.62", "28.92"]
+    == ["170.00", "36.80", "20.40", "0.96", "3.81", "8.52", "42.00", "2.00", "0.00"]
+  expect tab.texts(css(".score")) == ["212.96", "42.61", "28.92"]
   expect tab.texts(css(".outcome"))
-    == ["184.04 points worse", "13.70 points worse", "Count this way"]
+    == ["184.04 points worse", "13.69 points worse", "Count this way"]
 }
 
 test "the stamp follows the unit value as it's typed" {
   tab = open_tab("/")
   tab.type("Unit value", "1")
   expect tab.texts(css(".outcome"))
-    == ["101.70 points worse", "Count this way", "99.10 points worse"]
+    == ["101.95 points worse", "Count this way", "99.35 points worse"]
 }
 
 test "with money weighted at zero, the unit value changes no score" {

@@ -26,11 +26,11 @@ test "the list gives each bin's method and work" {
 
 test "a value that's only tried doesn't change the crew's orders" {
   tab = open_tab("/")
-  tab.click("Try $2.423")
+  tab.click("Try $2.431")
   expect tab.texts(css(".crew .method")).first() == "Trust sealed packs"
-  tab.click("Keep $2.423")
+  tab.click("Keep $2.431")
   expect tab.texts(css(".crew .method")).first() == "Count every piece"
-  expect tab.texts(css(".crew .stock")).first() == "About 2,400 at $2.423"
+  expect tab.texts(css(".crew .stock")).first() == "About 2,400 at $2.431"
 }
 
 test "the weights apply to bins that aren't open" {

@@ -6,10 +6,13 @@ import ./methods { Method, Work, just_covers }
 
 pub type Tenths = Decimal(1)
 
+// The unit value multiplies any rounding of pieces, so they get all the places that fit in a score.
+pub type Pieces = Decimal(3)
+
 // No bin reaches these limits. They show that a score can't overflow.
 pub data Estimate {
   minutes: Tenths where 0 <= it <= 10_000_000_000,
-  pieces_at_risk: Tenths where 0 <= it <= 100_000_000,
+  pieces_at_risk: Pieces where 0 <= it <= 50_000_000,
   packs_opened: Int where 0 <= it <= 10_000_000,
 }
 
@@ -48,19 +51,18 @@ fn estimate(work: Work, assumptions: Assumptions) -> Estimate {
     + assumptions.weighing_error * work.pieces_weighed
     + assumptions.pack_error * work.pieces_trusted
 
-  // The sums are in hundredths. A tenth is 6 seconds of a minute, and 10 percent of a piece.
+  // The sums are in hundredths. A tenth of a minute is 6 seconds, and a thousandth is 0.1 percent.
   Estimate {
     minutes: Tenths.units(seconds.units.ceil_div(6 * 100)),
-    pieces_at_risk: Tenths.units(percent_of_a_piece.units.ceil_div(10 * 100)),
+    pieces_at_risk: Pieces.units(percent_of_a_piece.units.ceil_div(10)),
     packs_opened: work.packs_opened,
   }
 }
 
-// Each figure is the exact sum, rounded up to a tenth. Rates are in hundredths, so a tenth of a
-// minute is 600 of a time's units, and a tenth of a piece is 1,000 of a percentage's.
+// Each figure is the exact sum, rounded up to a tenth of a minute or a thousandth of a piece.
 spec fn is_cost_of(cost: Estimate, work: Work, rates: Assumptions) -> Bool {
   just_covers(cost.minutes.units, 600, exact_time(work, rates))
-    and just_covers(cost.pieces_at_risk.units, 1000, exact_error(work, rates))
+    and just_covers(cost.pieces_at_risk.units, 10, exact_error(work, rates))
     and cost.packs_opened == work.packs_opened
 }
 
@@ -88,5 +90,5 @@ pub proof fn risk_is_plausible(bin: Bin, rates: Assumptions, method: Method) {
     at_risk > 0
   }
 
-  claim at_risk.units <= 10 * bin.quantity
+  claim at_risk.units <= 1000 * bin.quantity
 }

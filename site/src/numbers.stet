@@ -1,6 +1,7 @@
 // Reads the numbers that people type, and writes those that the sheet shows, without rounding.
 import ./assumptions { Hundredths, Percent, Seconds }
 import ./bin { Dollars, Quantity, UnitValue, WholePercent }
+import ./estimates { Pieces }
 import ./scores { Figure }
 
 // How a field reads and writes one kind of number. The hint says what it accepts.
@@ -84,27 +85,35 @@ fn plain_digits(text: Str) -> Text? {
 }
 
 fn write_quantity(number: Quantity) -> Text { number.with_commas() }
-fn write_unit_value(value: UnitValue) -> Text { exact(Figure.units(value.units * 10)) }
+fn write_unit_value(value: UnitValue) -> Text { exact(Figure.units(value.units * 1000)) }
 fn write_whole_percent(number: WholePercent) -> Text { "{number}" }
 fn write_seconds(number: Seconds) -> Text { short(number) }
 fn write_percent(number: Percent) -> Text { short(number) }
 
 pub fn short(number: Hundredths) -> Text { number.text().without_trailing_zeros().with_commas() }
 
+pub fn pieces(number: Pieces) -> Text {
+  text = number.text().without_trailing_zeros().with_commas()
+  if text.has('.') { text } else { "{text}.0" }
+}
+
 pub fn price(value: UnitValue) -> Text { "${write_unit_value(value)}" }
 
-pub type Places = Int where 2 <= it <= 4
+pub type Places = Int where 2 <= it <= 6
 
 // Returns the fewest decimal places that show all of these figures exactly.
 pub fn places_for(figures: [Figure]) -> Places {
-  if figures.all(figure => figure.units % 100 == 0) { return 2 }
-  if figures.all(figure => figure.units % 10 == 0) { 3 } else { 4 }
+  for places in 2..6 {
+    if figures.all(figure => figure.units % 10.pow(6 - places) == 0) { return places }
+  }
+
+  6
 }
 
 // Writes at least `places` decimals, so that a column lines up, and more if the figure has them.
 pub fn exact(figure: Figure, places: Places = 2) -> Text {
   var text = figure.text()
-  spare_zeros = 4 - max(places, places_for([figure]))
+  spare_zeros = 6 - max(places, places_for([figure]))
   text.truncate(text.size - spare_zeros)
   text.with_commas()
 }

@@ -68,7 +68,7 @@ test "a long crew list is printed in full" {
 
 test "a value that's only tried isn't printed, so the stamp agrees with the crew list" {
   tab = open_tab("/")
-  tab.click("Try $2.423")
+  tab.click("Try $2.431")
   expect stamped(tab) == [:count]
   print(tab)
   expect stamped(tab) == [:trust] and tab.value("Unit value") == "0.04"
@@ -77,7 +77,7 @@ test "a value that's only tried isn't printed, so the stamp agrees with the crew
 
 test "the Print button drops a tried value too" {
   tab = open_tab("/")
-  tab.click("Try $2.423")
+  tab.click("Try $2.431")
   tab.click("Print the sheets")
   expect stamped(tab) == [:trust] and tab.value("Unit value") == "0.04"
 }

@@ -17,11 +17,11 @@ test "the washers' ruler shows two marks, and typing either side of one gives it
   expect tab.texts(css(".numbered"))
     == ["0.1¢", "1¢", "10¢", "$1", "$10", "$100", "$1,000", "$10,000"]
   for (value, method) in [
-    ("0.156", "trust"), ("0.157", "weigh"), ("2.422", "weigh"), ("2.423", "count"),
+    ("0.156", "trust"), ("0.157", "weigh"), ("2.43", "weigh"), ("2.431", "count"),
   ] {
     tab.type("Unit value", value)
     expect tab.texts(css("[data-method={method}] .stamp")) == ["Count this way"]
-    expect tab.texts(css(".mark")) == ["Weigh from $0.157", "Count all from $2.423"]
+    expect tab.texts(css(".mark")) == ["Weigh from $0.157", "Count all from $2.431"]
   }
 }
 
@@ -32,20 +32,20 @@ test "with money ignored, there are no marks" {
   expect tab.is_visible("The result is the same all along this ruler.")
 }
 
-// Of 410 sealed pieces, weighing risks 3.2 and trusting 8.2. A pack is weighted as a dollar, so the
-// one that weighing opens is worth those 5 pieces at exactly $0.20.
+// Of 300 sealed pieces, weighing risks 2.25 and trusting 6. A pack is weighted as $0.60, so the one
+// that weighing opens is worth those 3.75 pieces at exactly $0.16.
 test "a mark where two scores are equal is called a tie" {
   tab = open_tab("/")
-  tab.type("Rough quantity", "410")
-  tab.type("Pack size", "41")
+  tab.type("Rough quantity", "300")
+  tab.type("Pack size", "30")
   tab.type("Still sealed", "100")
   tab.type("Weight of minutes spent", "0")
-  tab.type("Weight of packs opened", "5")
-  expect tab.texts(css(".mark")) == ["Tie at $0.20", "Count all from $3.914"]
+  tab.type("Weight of packs opened", "3")
+  expect tab.texts(css(".mark")) == ["Tie at $0.16", "Count all from $3.273"]
 
-  tab.type("Unit value", "0.20")
+  tab.type("Unit value", "0.16")
   expect tab.texts(css(".stamp")) == ["Tie", "Tie"]
-  tab.type("Unit value", "0.201")
+  tab.type("Unit value", "0.161")
   expect tab.texts(css("[data-method=weigh] .stamp")) == ["Count this way"]
 }
 
@@ -90,7 +90,7 @@ test "the bands and the cursor are drawn to scale" {
   weigh = tab.bounding_box(css(".stripe[data-method=weigh]"))
   frame = tab.bounding_box(css(".cursor"))
 
-  // These are the powers of ten from $0.001 up to $0.157, $2.423 and $0.156.
+  // These are the powers of ten from $0.001 up to $0.157, $2.431 and $0.156.
   for (x, decades) in [
     (weigh.x, 2.196),
     (weigh.x + weigh.width, 3.384),
@@ -158,24 +158,24 @@ test "any ruler names the winners that typing gives, in their places" (
 // A method's minutes and pieces at risk. It scores the first, plus the second times the unit value.
 type Cost = (Tenths, Tenths)
 
-// Chooses the assumptions that give one sealed pack of 600 pieces these costs.
+// Chooses the assumptions that give 1,000 pieces these costs. Half are loose, and every method
+// counts those by hand. The other half are in 500 packs.
 fn board_costing(count: Cost, weigh: Cost, trust: Cost) -> Board {
-  seconds_per_piece = Hundredths.units(count.0.units)
-  hand_error = Hundredths.units(count.1.units * 1000 / 600)
-  bin = Bin { ..washers, quantity: 600, pack_size: 600, sealed_percent: 100 }
+  seconds_to_open_pack = Hundredths.units(count.0.units * 600 / 500)
+  bin = Bin { ..washers, quantity: 1000, pack_size: 1, sealed_percent: 50 }
   board_with(
     bin,
     Weights { minutes: 1, money: 1, packs: 0 },
     Assumptions {
-      seconds_per_piece,
-      seconds_to_open_pack: 0,
-      hand_error,
-      seconds_to_set_up_scale: Hundredths.units(weigh.0.units * 600) - seconds_per_piece,
+      seconds_per_piece: 0,
+      seconds_to_open_pack,
+      hand_error: Hundredths.units(count.1.units),
+      seconds_to_set_up_scale: Hundredths.units(weigh.0.units * 600) - seconds_to_open_pack,
       seconds_per_load: 0,
-      sample_size: 1,
-      weighing_error: Hundredths.units((weigh.1.units * 1000 - hand_error.units) / 599),
-      seconds_to_tally_pack: Hundredths.units(trust.0.units * 600),
-      pack_error: Hundredths.units(trust.1.units * 1000 / 600),
+      sample_size: 500,
+      weighing_error: Hundredths.units(2 * weigh.1.units - count.1.units),
+      seconds_to_tally_pack: Hundredths.units(trust.0.units * 600 / 500),
+      pack_error: Hundredths.units(2 * trust.1.units - count.1.units),
     },
   )
 }
@@ -193,8 +193,8 @@ const rare_rulers: List<(Cost, Cost, Cost, List<Text>)> = [
   ((1.8, 1), (1.3, 201), (1, 401), ["Weigh from $0.002", "Count all from $0.003"]),
   ((10, 1), (10, 1), (1, 8), ["Tie from $1.286"]),
   ((10, 1), (10, 1), (1, 10), ["Tie at $1.00"]),
-  ((1, 101), (1, 101), (1.2, 1), ["Tie at $0.001", "Tie at $0.002"]),
-  ((1, 8), (50, 50), (10, 1), ["Trust packs from $1.286"]),
+  ((1, 201), (1, 201), (1.2, 101), ["Tie at $0.001", "Tie at $0.002"]),
+  ((1, 18), (50, 60), (10, 11), ["Trust packs from $1.286"]),
 ]
 
 test "a rare ruler is true too, and its flags stay clear of each other and in the window" {

@@ -2,7 +2,7 @@
 import ./assumptions { Assumptions }
 import ./bin { Bin, UnitValue }
 import ./estimates { Estimates, exact_error, exact_time }
-import ./methods { Method }
+import ./methods { Method, Work }
 
 pub table Criterion | title: Str      | unit: Str {
   minutes           | "Minutes spent" | "minute"
@@ -35,8 +35,8 @@ pub fn Weights.set(edit self, criterion: Criterion, weight: Weight) {
   }
 }
 
-// Four places hold tenths of a piece times tenths of a cent, so nothing here is rounded.
-pub type Figure = Decimal(4)
+// Six places hold thousandths of a piece times tenths of a cent, so nothing here is rounded.
+pub type Figure = Decimal(6)
 
 // All that the winner depends on, apart from the unit value.
 pub data Contest { estimates: Estimates, weights: Weights }
@@ -45,13 +45,13 @@ pub data Contest { estimates: Estimates, weights: Weights }
 pub fn Contest.measure(self, method: Method, criterion: Criterion, value: UnitValue) -> Figure {
   spec cost = @estimates.get(method)
 
-  claim if criterion == :minutes { result.units == 1000 * cost.minutes.units }
+  claim if criterion == :minutes { result.units == 100_000 * cost.minutes.units }
   claim if criterion == :money { result.units == cost.pieces_at_risk.units * value.units }
-  claim if criterion == :packs { result.units == 10_000 * cost.packs_opened }
+  claim if criterion == :packs { result.units == 1_000_000 * cost.packs_opened }
 
   estimate = @estimates.get(method)
   match criterion {
-    :minutes => Figure.units(estimate.minutes.units * 1000)
+    :minutes => Figure.units(estimate.minutes.units * 100_000)
     :money => Figure.units(estimate.pieces_at_risk.units * value.units)
     :packs => Figure(estimate.packs_opened)
   }
@@ -69,9 +69,9 @@ pub fn Contest.score(self, method: Method, value: UnitValue) -> Figure {
 
   // The same sum in full, so that no weight can be paired with another criterion's figure.
   claim result.units
-    == 1000 * @estimates.get(method).minutes.units * @weights.minutes
+    == 100_000 * @estimates.get(method).minutes.units * @weights.minutes
       + @estimates.get(method).pieces_at_risk.units * value.units * @weights.money
-      + 10_000 * @estimates.get(method).packs_opened * @weights.packs
+      + 1_000_000 * @estimates.get(method).packs_opened * @weights.packs
 
   @part(method, :minutes, value) + @part(method, :money, value) + @part(method, :packs, value)
 }
@@ -187,16 +187,13 @@ pub proof fn rounding_only_decides_near_ties(
   winner: Method,
   other: Method,
 ) {
-  spec has_two_decimals = rates.hand_error.units % 10 != 0
-    or rates.weighing_error.units % 10 != 0
-    or rates.pack_error.units % 10 != 0
-  spec six_seconds = fine_point / 10 * weights.minutes
-  spec thousandth_of_a_piece = fine_point / 1_000_000 * bin.unit_value.units * weights.money
-
   require Contest { estimates: Estimates(bin, rates), weights }.winners(bin.unit_value).has(winner)
 
-  claim unrounded_score(winner, bin, rates, weights) - unrounded_score(other, bin, rates, weights)
-    <= six_seconds + (if has_two_decimals { thousandth_of_a_piece } else { 0 })
+  claim unrounded_score(winner, bin, rates, weights)
+    <= unrounded_score(other, bin, rates, weights) + leeway(bin, rates, weights)
+
+  rounding_adds_little(winner, bin, rates, weights)
+  rounding_adds_little(other, bin, rates, weights)
 }
 
 // A point is cut into this many parts, so that an unrounded score is a whole number of them.
@@ -207,4 +204,53 @@ spec fn unrounded_score(method: Method, bin: Bin, rates: Assumptions, weights: W
   fine_point / 6000 * exact_time(work, rates) * weights.minutes
     + fine_point / 10_000_000 * exact_error(work, rates) * bin.unit_value.units * weights.money
     + fine_point * work.packs_opened * weights.packs
+}
+
+spec fn leeway(bin: Bin, rates: Assumptions, weights: Weights) -> Int {
+  six_seconds = fine_point / 10 * weights.minutes
+  thousandth_of_a_piece = fine_point / 1_000_000 * bin.unit_value.units * weights.money
+  if has_errors_in_tenths(rates) { six_seconds } else { six_seconds + thousandth_of_a_piece }
+}
+
+spec fn has_errors_in_tenths(rates: Assumptions) -> Bool {
+  rates.hand_error.units % 10 == 0
+    and rates.weighing_error.units % 10 == 0
+    and rates.pack_error.units % 10 == 0
+}
+
+proof fn rounding_adds_little(method: Method, bin: Bin, rates: Assumptions, weights: Weights) {
+  spec contest = Contest { estimates: Estimates(bin, rates), weights }
+  spec added = fine_point / 1_000_000 * contest.score(method, bin.unit_value).units
+    - unrounded_score(method, bin, rates, weights)
+
+  claim 0 <= added <= leeway(bin, rates, weights)
+
+  spec (work, cost) = (method.work(bin, rates), contest.estimates.get(method))
+  spec added_time = 600 * cost.minutes.units - exact_time(work, rates)
+  spec added_error = 10 * cost.pieces_at_risk.units - exact_error(work, rates)
+  prove 0 <= added_time < 600 and 0 <= added_error < 10
+  if has_errors_in_tenths(rates) {
+    error_is_in_thousandths(work, rates)
+    prove added_error == 0
+  }
+
+  prove added
+    == fine_point / 6000 * added_time * weights.minutes
+      + fine_point / 10_000_000 * added_error * bin.unit_value.units * weights.money
+  prove 0 <= added_time * weights.minutes <= 600 * weights.minutes
+  prove 0
+    <= added_error * bin.unit_value.units * weights.money
+    <= 10 * bin.unit_value.units * weights.money
+}
+
+proof fn error_is_in_thousandths(work: Work, rates: Assumptions) {
+  require has_errors_in_tenths(rates)
+  claim exact_error(work, rates) % 10 == 0
+
+  prove exact_error(work, rates)
+    == 10 * (
+      work.pieces_counted * (rates.hand_error.units / 10)
+        + work.pieces_weighed * (rates.weighing_error.units / 10)
+        + work.pieces_trusted * (rates.pack_error.units / 10)
+    )
 }

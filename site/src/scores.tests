@@ -9,7 +9,7 @@ fn contest_for(bin: Bin, weights: Weights) -> Contest {
 test "the washers' scores, worked out by hand" {
   contest = contest_for(washers, Weights {})
   expect contest.score(:count, 0.04) == 212.96  // 42.5 × 4 + 0.192 × 5 + 21 × 2
-  expect contest.score(:weigh, 0.04) == 42.62   // 9.2 × 4 + 0.764 × 5 + 1 × 2
+  expect contest.score(:weigh, 0.04) == 42.61   // 9.2 × 4 + 0.762 × 5 + 1 × 2
   expect contest.score(:trust, 0.04) == 28.92   // 5.1 × 4 + 1.704 × 5
 }
 

@@ -62,8 +62,8 @@ pub fn similar_bins(bin: Bin) -> Text {
 }
 
 pub fn cost(estimate: Estimate) -> Text {
-  (minutes, pieces) = (estimate.minutes.text(), estimate.pieces_at_risk.text())
-  "{minutes.with_commas()} min, about {pieces.with_commas()} pieces off"
+  (minutes, pieces) = (estimate.minutes.text(), numbers.pieces(estimate.pieces_at_risk))
+  "{minutes.with_commas()} min, about {pieces} pieces off"
 }
 
 // Puts the weights in money, where it's easier to tell whether they're sensible.
