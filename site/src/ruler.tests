@@ -212,3 +212,23 @@ test "a rare ruler is true too, and its flags stay clear of each other and in th
     expect boxes.size == 1 or not boxes[0].overlaps(boxes[1])
   }
 }
+
+// Clicks this many pixels from the ruler's left end.
+fn click_ruler(tab: BrowserTab, x: F64) {
+  tab.point_at(css(".wood"), x, 50.0)
+  tab.pointer_down()
+  tab.pointer_up()
+}
+
+test "a click across a mark changes the stamp, even if it's beside the cursor" {
+  tab = open_tab("/")
+  tab.type("Unit value", "0.15")
+  click_ruler(tab, tab.bounding_box(css(".mark.tall")).x - tab.bounding_box(css(".wood")).x + 12.0)
+  expect stamped(tab) == [:weigh]
+}
+
+test "a click just short of a mark isn't rounded up past it" {
+  tab = open_board(board_costing((1.8, 1), (1.3, 201), (1, 401)))
+  click_ruler(tab, tab.bounding_box(css(".mark.tall")).x - tab.bounding_box(css(".wood")).x - 12.0)
+  expect stamped(tab) == [:trust]
+}
