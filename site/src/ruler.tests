@@ -112,9 +112,7 @@ fn expect_true_ruler(tab: BrowserTab, board: Board) {
   for i, stretch in laid_out {
     expect is_at(boxes[i].x, stretch.left, wood)
     expect is_at(boxes[i].x + boxes[i].width, stretch.right, wood)
-    stripes = Method.all.filter(
-      method => tab.count(css(":nth-child({i + 1} of .band) [data-method={method.name}]")) == 1
-    )
+    stripes = stripes_of(tab, i)
     name = stripes.map(method => ["Count all", "Weigh", "Trust packs"][Int(method)]).join(" / ")
     expect names[i] == if stripes.size > 1 { "Tie: {name}" } else { name }
 
@@ -138,6 +136,12 @@ fn expect_true_ruler(tab: BrowserTab, board: Board) {
 
   expect tab.texts(css(".mark")) == flags
   expect tab.count(css(".no-marks")) == Int(laid_out.size == 1)
+}
+
+fn stripes_of(tab: BrowserTab, band: Int) -> List<Method> {
+  Method.all.filter(
+    method => tab.count(css(":nth-child({band + 1} of .band) [data-method={method.name}]")) == 1
+  )
 }
 
 // Whether `x` is within a pixel of a value's place, on a ruler of 7 powers of ten.
@@ -231,4 +235,19 @@ test "a click just short of a mark isn't rounded up past it" {
   tab = open_board(board_costing((1.8, 1), (1.3, 201), (1, 401)))
   click_ruler(tab, tab.bounding_box(css(".mark.tall")).x - tab.bounding_box(css(".wood")).x - 12.0)
   expect stamped(tab) == [:trust]
+}
+
+test "a click at either end of any band stamps the methods that are drawn there" {
+  set_time_limit(120s)
+  (count, weigh, trust, _) = rare_rulers[each(0..rare_rulers.size)]
+  tab = open_board(board_costing(count, weigh, trust))
+  tab.resize(each(1280, 390), 2000)
+  wood = tab.bounding_box(css(".wood"))
+  for i, box in tab.bounding_boxes(css(".band")) {
+    if box.width < 6.0 { continue }
+    for x in [box.x + 3.0, box.x + box.width - 3.0] {
+      click_ruler(tab, x - wood.x)
+      expect stamped(tab) == stripes_of(tab, i)
+    }
+  }
 }
