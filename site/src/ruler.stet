@@ -10,11 +10,22 @@ const steps_per_percent = 14.0
 live stretches = scale.lay_out(state.bands)
 live cursor = scale.position(state.bin.unit_value)
 
+fn slide_to(step: F64) {
+  state.try_value(scale.value_under(step / steps_per_percent, @stretches))
+}
+
+fn step_at(percent: F64) -> F64 { (percent * steps_per_percent).round() }
+
 pub view Ruler() {
   <Heading/>
   <div class="ruler">
     <Marks/>
-    <div class="wood">
+    // The slider ignores a click on its own thumb, which is as wide as a finger.
+    <div
+      class="wood"
+      role="presentation"
+      on.click={if event.click_count > 0 { slide_to(step_at(100.0 * event.x / event.width)) }}
+    >
       <Ticks/>
       for i, stretch in @stretches key i { <Band stretch={stretch}/> }
       <Slider/>
@@ -100,8 +111,8 @@ view Slider() {
     max={100.0 * steps_per_percent}
     aria-label="Ruler of unit values"
     aria-valuetext={numbers.price(state.bin.unit_value)}
-    value={(@cursor * steps_per_percent).round()}
-    on.input={state.try_value(scale.value_at(value / steps_per_percent))}
+    value={step_at(@cursor)}
+    on.input={slide_to(value)}
     on.keydown={
       next = match event.key {
         "ArrowRight" | "ArrowUp" => scale.stop_above(state.bin.unit_value, state.bands)

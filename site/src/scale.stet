@@ -9,11 +9,21 @@ const decades = 7
 pub fn position(value: UnitValue) -> F64 { 100.0 * F64(value.units).log10() / F64(decades) }
 
 // Rounds to two significant digits, since a pointer is no more precise than that.
-pub fn value_at(percent: F64) -> UnitValue {
+fn value_at(percent: F64) -> UnitValue {
   exponent = percent * F64(decades) / 100.0
   step = F64(10).pow(max(exponent.floor() - 1.0, 0.0))
   units = ((F64(10).pow(exponent) / step).round() * step).round()
   Dollars.units(units.to_int_clamped(lowest_value.units, highest_value.units))
+}
+
+// The value to try for a pointer, which rounding mustn't carry out of the band that it's on. One
+// that's within a pixel or so is let through, since a tie at a single value has no width.
+pub fn value_under(percent: F64, stretches: [Stretch]) -> UnitValue {
+  value = value_at(percent)
+  if (position(value) - percent).abs() < 0.1 { return value }
+
+  stretch = stretches.last_where(it => position(it.left) <= percent) else return lowest_value
+  min(max(value, stretch.band.from), stretch.band.to)
 }
 
 pub data Tick { key value: UnitValue, is_numbered: Bool }
