@@ -1,4 +1,4 @@
-import test_tabs { css, open_tab }
+import test_tabs { css, open_tab, role }
 import ./helpers { board_with, open_board }
 import ./samples { washers }
 import ./scores { Weights }
@@ -86,4 +86,11 @@ test "Undo brings back each assumption, except those that either tab has changed
 
   tab.click("Undo")
   expect labels.map(label => tab.value(label)) == expected
+}
+
+test "a load of 100,000 pieces is shown in full" {
+  tab = open_tab("/")
+  tab.type("Size of a load", "100000")
+  tab.press("enter")
+  expect not tab.overflows_horizontally(role(:field, "Size of a load"))
 }
