@@ -1,4 +1,8 @@
 import test_tabs { css, open_tab, wait }
+import ./assumptions { Assumptions }
+import ./bin { Bin }
+import ./helpers { board_with, open_board }
+import ./scores { Weights }
 
 with test_tabs
 
@@ -16,6 +20,40 @@ test "the largest bin is scored exactly, and fits the window" {
   // This is 604,500,000 min × 4 + $99,999,990,000 × 5 + 9,000,000 packs × 2.
   expect tab.texts(css(".score")).first() == "502,435,950,000.000"
   expect not tab.overflows_horizontally(css("html"))
+}
+
+test "every field shows its longest number in full, at any width" {
+  set_time_limit(120s)
+  bin = Bin {
+    name: "Pins",
+    quantity: 10_000_000,
+    unit_value: 9_999.999,
+    pack_size: 10_000_000,
+    sealed_percent: 100,
+  }
+
+  rates = Assumptions {
+    seconds_per_piece: 3599.99,
+    seconds_to_open_pack: 3599.99,
+    hand_error: 99.99,
+    seconds_to_set_up_scale: 3599.99,
+    seconds_per_load: 3599.99,
+    pieces_per_load: 10_000_000,
+    sample_size: 10_000_000,
+    weighing_error: 99.99,
+    seconds_to_tally_pack: 3599.99,
+    pack_error: 99.99,
+  }
+
+  tab = open_board(board_with(bin, Weights {}, rates))
+
+  // These include the narrowest window for each layout.
+  for width in [320, 390, 801, 1025, 1280] {
+    tab.resize(width, 800)
+    for selector in ["html", "label", ".entry", ".entry input"] {
+      expect not tab.overflows_horizontally(css(selector))
+    }
+  }
 }
 
 test "the bars are drawn to one scale" {
