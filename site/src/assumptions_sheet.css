@@ -11,7 +11,7 @@ h3 { padding: 0.5rem 0.75rem; border-bottom: var(--thick-rule); color: var(--met
 
 label {
   display: grid;
-  grid-template-columns: 1fr 5.75rem;
+  grid-template-columns: 1fr minmax(5.75rem, max-content);
   align-content: center;
   align-items: center;
   gap: 0.5rem;
@@ -45,11 +45,6 @@ label :global(small) { flex: 0 0 1.5rem }
 }
 
 b { color: var(--ink); white-space: nowrap }
-
-/* Paper can't be scrolled, so there a field has room for 10,000,000. */
-@media print {
-  label { grid-template-columns: 1fr 8.5rem }
-}
 
 @media screen and (max-width: 50rem) {
   .groups { display: block }

@@ -2,8 +2,12 @@
   position: relative;
   display: flex;
   align-items: baseline;
-  gap: 0.25rem;
+  flex-wrap: wrap;
+  gap: 0 0.25rem;
 }
+
+/* A field is never narrower than its number. Where there's no room, its unit goes below it. */
+.entry input { flex: 1 0 auto; width: calc(var(--characters) * 1ch + 2px) }
 
 small { white-space: nowrap }
 

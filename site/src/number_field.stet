@@ -54,6 +54,7 @@ pub view NumberField<T: Owned + Copy + Equal>(
     if not prefix.is_empty() { <span class="typed">{prefix}</span> }
     <input
       class="typed"
+      style.--characters="{@write(number).size}"
       inputmode="decimal"
       autocomplete="off"
       aria-label={label}
