@@ -51,7 +51,8 @@ fn estimate(work: Work, assumptions: Assumptions) -> Estimate {
     + assumptions.weighing_error * work.pieces_weighed
     + assumptions.pack_error * work.pieces_trusted
 
-  // The sums are in hundredths. A tenth of a minute is 6 seconds, and a thousandth is 0.1 percent.
+  // The sums are in hundredths. A tenth of a minute is 6 seconds, and a thousandth of a piece is
+  // 0.1 percent.
   Estimate {
     minutes: Tenths.units(seconds.units.ceil_div(6 * 100)),
     pieces_at_risk: Pieces.units(percent_of_a_piece.units.ceil_div(10)),

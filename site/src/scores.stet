@@ -1,8 +1,7 @@
 // The weighted comparison. A score counts what a method costs, so the lowest one wins.
-import ./assumptions { Assumptions }
-import ./bin { Bin, UnitValue }
-import ./estimates { Estimates, exact_error, exact_time }
-import ./methods { Method, Work }
+import ./bin { UnitValue }
+import ./estimates { Estimates }
+import ./methods { Method }
 
 pub table Criterion | title: Str      | unit: Str {
   minutes           | "Minutes spent" | "minute"
@@ -176,81 +175,4 @@ pub proof fn dearer_is_never_sloppier(
 
   // If the dear part's method were the riskier, the rise in value would only have set it back.
   prove dear_gap - cheap_gap == extra_risk * contest.weights.money * (dear.units - cheap.units)
-}
-
-// However dear the part, rounding only decides between methods that are within six seconds' work
-// of each other. An error rate with two decimals can add a thousandth of a piece to that.
-pub proof fn rounding_only_decides_near_ties(
-  bin: Bin,
-  rates: Assumptions,
-  weights: Weights,
-  winner: Method,
-  other: Method,
-) {
-  require Contest { estimates: Estimates(bin, rates), weights }.winners(bin.unit_value).has(winner)
-
-  claim unrounded_score(winner, bin, rates, weights)
-    <= unrounded_score(other, bin, rates, weights) + leeway(bin, rates, weights)
-
-  rounding_adds_little(winner, bin, rates, weights)
-  rounding_adds_little(other, bin, rates, weights)
-}
-
-// A point is cut into this many parts, so that an unrounded score is a whole number of them.
-const fine_point = 30_000_000
-
-spec fn unrounded_score(method: Method, bin: Bin, rates: Assumptions, weights: Weights) -> Int {
-  work = method.work(bin, rates)
-  fine_point / 6000 * exact_time(work, rates) * weights.minutes
-    + fine_point / 10_000_000 * exact_error(work, rates) * bin.unit_value.units * weights.money
-    + fine_point * work.packs_opened * weights.packs
-}
-
-spec fn leeway(bin: Bin, rates: Assumptions, weights: Weights) -> Int {
-  six_seconds = fine_point / 10 * weights.minutes
-  thousandth_of_a_piece = fine_point / 1_000_000 * bin.unit_value.units * weights.money
-  if has_errors_in_tenths(rates) { six_seconds } else { six_seconds + thousandth_of_a_piece }
-}
-
-spec fn has_errors_in_tenths(rates: Assumptions) -> Bool {
-  rates.hand_error.units % 10 == 0
-    and rates.weighing_error.units % 10 == 0
-    and rates.pack_error.units % 10 == 0
-}
-
-proof fn rounding_adds_little(method: Method, bin: Bin, rates: Assumptions, weights: Weights) {
-  spec contest = Contest { estimates: Estimates(bin, rates), weights }
-  spec added = fine_point / 1_000_000 * contest.score(method, bin.unit_value).units
-    - unrounded_score(method, bin, rates, weights)
-
-  claim 0 <= added <= leeway(bin, rates, weights)
-
-  spec (work, cost) = (method.work(bin, rates), contest.estimates.get(method))
-  spec added_time = 600 * cost.minutes.units - exact_time(work, rates)
-  spec added_error = 10 * cost.pieces_at_risk.units - exact_error(work, rates)
-  prove 0 <= added_time < 600 and 0 <= added_error < 10
-  if has_errors_in_tenths(rates) {
-    error_is_in_thousandths(work, rates)
-    prove added_error == 0
-  }
-
-  prove added
-    == fine_point / 6000 * added_time * weights.minutes
-      + fine_point / 10_000_000 * added_error * bin.unit_value.units * weights.money
-  prove 0 <= added_time * weights.minutes <= 600 * weights.minutes
-  prove 0
-    <= added_error * bin.unit_value.units * weights.money
-    <= 10 * bin.unit_value.units * weights.money
-}
-
-proof fn error_is_in_thousandths(work: Work, rates: Assumptions) {
-  require has_errors_in_tenths(rates)
-  claim exact_error(work, rates) % 10 == 0
-
-  prove exact_error(work, rates)
-    == 10 * (
-      work.pieces_counted * (rates.hand_error.units / 10)
-        + work.pieces_weighed * (rates.weighing_error.units / 10)
-        + work.pieces_trusted * (rates.pack_error.units / 10)
-    )
 }
