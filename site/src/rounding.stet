@@ -19,6 +19,7 @@ pub proof fn rounding_only_decides_near_ties(
   claim unrounded_score(winner, bin, rates, weights)
     <= unrounded_score(other, bin, rates, weights) + leeway(bin, rates, weights)
 
+  // Rounding took nothing off the winner's score, and added no more than the leeway to the other's.
   rounding_adds_little(winner, bin, rates, weights)
   rounding_adds_little(other, bin, rates, weights)
 }
@@ -56,28 +57,9 @@ proof fn rounding_adds_little(method: Method, bin: Bin, rates: Assumptions, weig
   spec added_time = 600 * cost.minutes.units - exact_time(work, rates)
   spec added_error = 10 * cost.pieces_at_risk.units - exact_error(work, rates)
   prove 0 <= added_time < 600 and 0 <= added_error < 10
-  if has_errors_in_tenths(rates) {
-    error_is_in_thousandths(work, rates)
-    prove added_error == 0
-  }
 
+  // All that it adds comes from those two, at their weights.
   prove added
     == fine_point / 6000 * added_time * weights.minutes
       + fine_point / 10_000_000 * added_error * bin.unit_value.units * weights.money
-  prove 0 <= added_time * weights.minutes <= 600 * weights.minutes
-  prove 0
-    <= added_error * bin.unit_value.units * weights.money
-    <= 10 * bin.unit_value.units * weights.money
-}
-
-proof fn error_is_in_thousandths(work: Work, rates: Assumptions) {
-  require has_errors_in_tenths(rates)
-  claim exact_error(work, rates) % 10 == 0
-
-  prove exact_error(work, rates)
-    == 10 * (
-      work.pieces_counted * (rates.hand_error.units / 10)
-        + work.pieces_weighed * (rates.weighing_error.units / 10)
-        + work.pieces_trusted * (rates.pack_error.units / 10)
-    )
 }
