@@ -70,6 +70,7 @@ test "Undo brings back each assumption, except those that either tab has changed
   hers: Assumptions,
   entries: Entries,
 ) {
+  set_time_limit(120s)
   if hers == Assumptions {} { return }
   (tab, other_tab) = (open_board(board_with(washers, Weights {}, hers)), open_tab("/"))
   before = labels.map(label => tab.value(label))

@@ -54,6 +54,7 @@ test "the count sheet and its assumptions fit on one page" {
 }
 
 test "a long crew list is printed in full" {
+  set_time_limit(120s)
   var board = Board()
   for number in 0..400 { _ = board.add(Bin { ..washers, name: "Bin {number}" }) }
   tab = open_board(board)

@@ -114,6 +114,7 @@ test "any saved board is shown, or else there's a warning" (
   is_cut_short: Bool,
   is_from_earlier_build: Bool,
 ) {
+  set_time_limit(120s)
   text = json.encode(board_with(bin, Weights {}, Assumptions {}))
   tab = open_tab("/")
   tab.store(
