@@ -17,6 +17,7 @@ pub data Bin {
   unit_value: UnitValue,
   pack_size: Quantity,
   sealed_percent: WholePercent,
+  location: Text = "",
 }
 
 pub fn Bin.title(self) -> Text {

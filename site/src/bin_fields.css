@@ -1,6 +1,6 @@
 .boxes {
   display: grid;
-  grid-template-columns: 28% 1.15fr 1.1fr 1fr 0.85fr;
+  grid-template-columns: 12% 24% 1.15fr 1.1fr 1.05fr 0.9fr;
   border: var(--thick-rule);
 }
 
@@ -16,19 +16,19 @@ label + label { border-left: var(--thin-rule) }
 .printed { display: block; font-size: 0.8125rem }
 
 /* A field cuts a long name off, so paper gets it as text that wraps. */
-.full-name { display: block; line-height: 1.2; overflow-wrap: anywhere }
+.full-name, .full-location { display: block; line-height: 1.2; overflow-wrap: anywhere }
 
 @media screen {
-  .full-name { display: none }
+  .full-name, .full-location { display: none }
 }
 
 @media screen and (max-width: 64rem) {
-  .boxes { grid-template-columns: 1.2fr 1.15fr 1.15fr 1fr 0.85fr }
+  .boxes { grid-template-columns: 0.8fr 1.15fr 1.1fr 1.05fr 1.1fr 0.85fr }
 }
 
 @media screen and (max-width: 50rem) {
   .boxes { grid-template-columns: 1fr 1fr }
-  label:first-child { grid-column: 1 / -1 }
+  label:nth-child(-n + 2) { grid-column: 1 / -1; border-left: 0 }
   label + label { border-top: var(--thin-rule) }
-  label:nth-child(even) { border-left: 0 }
+  label:nth-child(odd) { border-left: 0 }
 }

@@ -7,6 +7,17 @@ import ./state
 pub view BinFields() {
   <div class="boxes">
     <label>
+      <span class="printed">"Location"</span>
+      <input
+        placeholder="Optional"
+        class="typed screen-only"
+        autocomplete="off"
+        value={state.bin.location}
+        on.input={state.set_bin(Bin { ..state.written_bin, location: value })}
+      />
+      <span class="typed full-location">{state.bin.location}</span>
+    </label>
+    <label>
       <span class="printed">"Item"</span>
       <input
         id="item"

@@ -13,7 +13,7 @@
   font: 700 0.9375rem var(--font-heading);
 }
 
-.item { font-size: 1rem; overflow-wrap: anywhere }
+.item, .location { font-size: 1rem; overflow-wrap: anywhere }
 .method { color: var(--method, inherit); font-size: 0.9375rem }
 .stock { display: block }
 

@@ -3,6 +3,7 @@ import icons { Icon }
 import extra/data_table
 import ./jobs { Job, job_for }
 import ./state
+import ./walking
 
 // The page can't redraw while a handler is printing it, so it has to be ready beforehand.
 action print_sheets() {
@@ -14,8 +15,10 @@ action print_sheets() {
 }
 
 pub view CrewList() {
-  live jobs = state.clipboard.sheets.map(sheet => job_for(sheet, state.clipboard))
+  live walk = walking.in_order(state.clipboard.sheets)
+  live jobs = List.filled_by(@walk.size, stop => job_for(stop, @walk[stop], state.clipboard))
   live columns = [
+    data_table.column("stop", "Location"),
     data_table.column("item", "Bin"),
     data_table.column("method", "Method"),
     data_table.column("steps", "Work to expect", sortable: false),
@@ -44,6 +47,7 @@ pub view CrewList() {
 
 view Cell(job: Job, field: Text) {
   match field {
+    "stop" => <span class="typed location">{job.location}</span>
     "item" => <div>
       <span class="typed item">{job.item}</span> <small class="stock">{job.stock}</small>
     </div>

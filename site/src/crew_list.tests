@@ -82,7 +82,7 @@ test "after the assumptions change, each row agrees with the stamp on that bin's
   (orders, steps) = (tab.texts(css(".crew .method")), tab.texts(css(".crew .steps")))
   expect orders.size == 3
   for row, order in orders {
-    tab.click(css("[role=tab]:nth-child({row + 1})"))
+    tab.click(css("[role=tab]:nth-child({walking.in_order(board.sheets)[row].id + 1})"))
     winners = stamped(tab)
     titles = winners.map(method => method.title).join(" or ")
     expect order == if winners.size > 1 { "Tie: {titles.lower_ascii()}" } else { titles }
@@ -92,4 +92,23 @@ test "after the assumptions change, each row agrees with the stamp on that bin's
     expect winners.all(method => choices.count(choice => choice == columns[Int(method)]) == 1)
     expect choices.all(choice => winners.any(method => choice == columns[Int(method)]))
   }
+}
+
+test "the list starts in walking order, and its Location column sorts that way" {
+  tab = open_tab("/")
+  for (name, location) in [("M6 washers", "A-10"), ("Cable ties", " a-2"), ("Odd springs", "A-9")] {
+    tab.click(role(:tab, name))
+    tab.type(role(:field, "Location"), location)
+  }
+
+  tab.click("New bin")
+  tab.reload()
+  walk: List<Text> = [
+    "Cable ties", "Odd springs", "M6 washers", "Flange nuts", "Ball bearings", "Unnamed bin",
+  ]
+  expect tab.texts(css(".crew .item")) == walk
+  expect tab.texts(css(".crew .location"))[..3] == ["a-2", "A-9", "A-10"]
+  tab.click(role(:button, "Bin"))
+  tab.click(role(:button, "Location"))
+  expect tab.texts(css(".crew .item")) == walk
 }

@@ -5,10 +5,11 @@ import ./methods { Method }
 import ./numbers
 import ./wording
 
-pub data Job { id: Int, item: Text, stock: Text, method: Text, sole_winner: Method?, steps: Text }
+// `stop` is the bin's place in walking order, by which its location is sorted.
+pub data Job { id: Int, stop: Int, location: Text, item: Text, stock: Text, method: Text, sole_winner: Method?, steps: Text }
 pub Job is fields.Fields
 
-pub fn job_for(sheet: Sheet, clipboard: Board) -> Job {
+pub fn job_for(stop: Int, sheet: Sheet, clipboard: Board) -> Job {
   spec contest = clipboard.contest(sheet.bin)
   spec value = sheet.bin.unit_value
 
@@ -33,6 +34,8 @@ pub fn job_for(sheet: Sheet, clipboard: Board) -> Job {
 
   Job {
     id: sheet.id,
+    stop,
+    location: bin.location.trim(),
     item: bin.title(),
     stock: "About {bin.quantity.with_commas()} at {numbers.price(bin.unit_value)}",
     method: wording.verdict(winners),

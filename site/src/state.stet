@@ -70,7 +70,7 @@ pub fn open(id: Int) {
 
 // The next bin along the aisle is often much like this one, so it starts with the same figures.
 pub fn add_sheet() {
-  unnamed = Bin { ..@written_bin, name: "" }
+  unnamed = Bin { ..@written_bin, name: "", location: "" }
   open(@saved.change(it => it.add(unnamed)))
 }
 
