@@ -1,6 +1,6 @@
-// All that the page saves: a sheet for each bin, and the weights and assumptions that they share.
+// All that the page saves: a sheet for each bin, and the weights, assumptions and hours.
 import json { Json }
-import ./assumptions { Assumptions }
+import ./assumptions { Assumptions, Hundredths }
 import ./bin { Bin, UnitValue }
 import ./estimates { Estimates }
 import ./samples
@@ -8,10 +8,13 @@ import ./scores { Contest, Weights }
 
 pub data Sheet { key id: Int, bin: Bin }
 
+pub type Hours = Hundredths where 0.01 <= it <= 200
+
 pub type Board {
   pub readonly sheets: List<Sheet>,
   pub weights: Weights = Weights {},
   pub assumptions: Assumptions = Assumptions {},
+  pub hours: Hours? = none,
   next_id: Int,
 }
   // There's always a sheet to show.
@@ -126,6 +129,7 @@ pub fn Board.restore(edit self, removed: Sheet) -> Int {
 spec fn keeps_the_rest(after: Board, before: Board) -> Bool {
   after.weights == before.weights
     and after.assumptions == before.assumptions
+    and after.hours == before.hours
     and after.next_id >= before.next_id
 }
 
