@@ -1,3 +1,4 @@
+import site
 import widgets/tabs
 import widgets/toasts
 import ./aisle_rule { AisleRule }
@@ -9,8 +10,11 @@ import ./crew_list { CrewList }
 import ./ruler { Ruler }
 import ./state
 
-// Any button that prints has to drop the tried value first.
-claim before Window.print() { state.stop_trying() called }
+// The search adds up 64-bit scores, at which JavaScript is slow.
+const config = site.Config { wasm: ["site/src/knapsack"] }
+
+// Any button that prints has to get the page ready first.
+claim never uses Window.print except [crew_list.print_sheets]
 
 view Page() {
   <main class="board light">

@@ -1,13 +1,13 @@
 // The last sheet, which tells the crew how to count every bin on the clipboard.
 import icons { Icon }
 import extra/data_table
-import ./jobs { Job, job_for }
+import ./jobs { Job }
+import ./plan_summary { PlanSummary }
 import ./state
-import ./walking
 
 // The page can't redraw while a handler is printing it, so it has to be ready beforehand.
-action print_sheets() {
-  skip if running
+pub fn print_sheets() {
+  claim before Window.print() { state.stop_trying() called }
 
   state.stop_trying()
   await next_draw()
@@ -15,8 +15,6 @@ action print_sheets() {
 }
 
 pub view CrewList() {
-  live walk = walking.in_order(state.clipboard.sheets)
-  live jobs = List.filled_by(@walk.size, stop => job_for(stop, @walk[stop], state.clipboard))
   live columns = [
     data_table.column("stop", "Location"),
     data_table.column("item", "Bin"),
@@ -24,15 +22,16 @@ pub view CrewList() {
     data_table.column("steps", "Work to expect", sortable: false),
     data_table.column("counted", "Counted", sortable: false, has_data: false),
   ]
-  live table = data_table.table(@jobs, job => "{job.id}", @columns, is_paged: false)
+  live table = data_table.table(state.plan.jobs, job => "{job.id}", @columns, is_paged: false)
 
   <section class="paper crew" aria-label="Crew list">
     <header class="heading">
       <h2>"Crew list"</h2>
-      <button class="small screen-only" on.click={print_sheets()}>
+      <button class="small screen-only" on.click={await print_sheets()}>
         <Icon name={icons.printer}/>"Print the sheets"
       </button>
     </header>
+    <PlanSummary/>
     <data_table.Table table={@table} label="How to count each bin" class="jobs">
       // The table's own body draws only the rows near the window, and paper needs them all.
       view body() {

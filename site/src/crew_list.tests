@@ -3,6 +3,7 @@ import ./assumptions { Assumptions, Percent, Seconds }
 import ./bin { Bin }
 import ./helpers { board_with, open_board, stamped }
 import ./scores { Weights }
+import ./walking
 
 with test_tabs
 

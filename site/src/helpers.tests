@@ -33,3 +33,6 @@ pub fn figures_in(text: Str) -> List<Figure> {
 pub fn stamped(tab: BrowserTab) -> List<Method> {
   Method.all.filter(method => tab.is_visible(css("[data-method={method.name}] .stamp")))
 }
+
+// The crew list's minutes, money at risk, packs opened and score.
+pub fn totals_on(tab: BrowserTab) -> List<Text> { tab.texts(css(".total")) }

@@ -117,3 +117,11 @@ pub fn exact(figure: Figure, places: Places = 2) -> Text {
   text.truncate(text.size - spare_zeros)
   text.with_commas()
 }
+
+// Writes a sum of figures, which may be too large to be one, as `exact` would.
+pub fn total(millionths: i128) -> Text {
+  require millionths >= 0
+
+  fraction = exact(Figure.units(Int(millionths % 1_000_000)))
+  "{millionths / 1_000_000}".with_commas() + fraction[1..]
+}

@@ -38,3 +38,7 @@ test "a figure is never rounded as it's written" (figure: Figure, places: Places
 
 expect [price(0.04), price(0.157), price(10_000)] == ["$0.04", "$0.157", "$10,000.00"]
 expect exact(1200.5, places: 3) == "1,200.500"
+
+test "a total is written as a figure is" (millionths: Size) {
+  expect total(millionths) == exact(Figure.units(millionths))
+}

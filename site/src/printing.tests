@@ -31,7 +31,8 @@ test "paper has all the screen's figures and orders, and none of its buttons" {
   kept = [
     ".instructions", ".weight", ".working", ".part", ".score", ".stamp", ".mark", ".band",
     ".numbered", ".cursor", ".scope", ".range", ".way", ".entry", ".workings", ".crew th",
-    ".crew .item", ".crew .stock", ".crew .method", ".crew .steps", ".crew .blank",
+    ".crew .item", ".crew .stock", ".crew .method", ".crew .steps", ".crew .blank", ".total",
+    ".duration",
   ]
   left_out = ["[role=tab]", "button.small", ".toast", ".trial"]
   on_screen = kept.map(selector => tab.texts(css(selector)))

@@ -1,7 +1,7 @@
 // The sheet's sentences.
 import ./bands { Band }
 import ./bin { Bin, UnitValue }
-import ./estimates { Estimate }
+import ./estimates { Estimate, Tenths }
 import ./methods { Work }
 import ./numbers
 import ./scores { Weights, Winners }
@@ -73,4 +73,8 @@ pub fn exchange_rate(weights: Weights) -> Text {
   hour = F64(weights.minutes * 60) / F64(weights.money)
   pack = F64(weights.packs) / F64(weights.money)
   "These weights value an hour's work at ${hour.to_fixed(2)}, and an opened pack at ${pack.to_fixed(2)}."
+}
+
+pub fn duration(minutes: Tenths) -> Text {
+  "{(minutes.units / 600).with_commas()} h {Tenths.units(minutes.units % 600)} min"
 }

@@ -15,3 +15,6 @@ test "the crew's orders give all of the work" (bin: Bin, rates: Assumptions, met
   expect number_after(orders, "Count") == work.pieces_counted
   expect number_after(orders, "Weigh the rest in") == work.scale_loads
 }
+
+expect [duration(59.9), duration(60), duration(61.6)]
+  == ["0 h 59.9 min", "1 h 0.0 min", "1 h 1.6 min"]
