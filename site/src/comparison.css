@@ -121,6 +121,17 @@ tfoot :is(th, td) { border-top: 4px double var(--ink); vertical-align: top }
 
 .stamp.tie { padding-inline: 1em 0.7em; letter-spacing: 0.3em; rotate: 5deg }
 
+.instead {
+  margin-top: -0.75rem;
+  padding: 0.3rem 0.75rem;
+  border: var(--thick-rule);
+  border-top: 0;
+  background: #fff3b8;
+  text-align: center;
+}
+
+.instead b { color: var(--method, inherit) }
+
 @keyframes stamp {
   from { opacity: 0; scale: 1.7 }
 }

@@ -62,7 +62,18 @@ pub view Comparison() {
       </tr>
     </tfoot>
   </table>
+  <CrewOrders/>
   <p class="sr-only verdict" role="status">{wording.verdict(state.winners)}</p>
+}
+
+view CrewOrders() {
+  live job = state.plan.jobs.first_where(it => it.id == state.sheet.id)
+
+  if @job is some(job) and job.differs_from_stamp {
+    <p class="instead" data-method={job.sole_winner?.name}>
+      "To fit the hours, the crew is told instead: " <b class="printed">{job.method}</b>
+    </p>
+  }
 }
 
 view WeightSlider(criterion: Criterion) {

@@ -16,6 +16,7 @@
 .item, .location { font-size: 1rem; overflow-wrap: anywhere }
 .method { color: var(--method, inherit); font-size: 0.9375rem }
 .stock { display: block }
+.to-fit { display: block; color: var(--red); font-weight: 700 }
 
 /* The crew writes its count here, on paper. */
 .blank { display: block; width: 7rem; height: 1.5rem; border-bottom: 1px dotted var(--ink) }

@@ -50,7 +50,10 @@ view Cell(job: Job, field: Text) {
     "item" => <div>
       <span class="typed item">{job.item}</span> <small class="stock">{job.stock}</small>
     </div>
-    "method" => <span class="printed method" data-method={job.sole_winner?.name}>{job.method}</span>
+    "method" => <div>
+      <span class="printed method" data-method={job.sole_winner?.name}>{job.method}</span>
+      if job.differs_from_stamp { <small class="to-fit">"To fit the hours"</small> }
+    </div>
     "steps" => <span class="steps">{job.steps}</span>
     else => <span class="blank"></span>
   }

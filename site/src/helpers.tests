@@ -36,3 +36,11 @@ pub fn stamped(tab: BrowserTab) -> List<Method> {
 
 // The crew list's minutes, money at risk, packs opened and score.
 pub fn totals_on(tab: BrowserTab) -> List<Text> { tab.texts(css(".total")) }
+
+// A board with just these bins.
+pub fn board_of(bins: [Bin]) -> Board {
+  var board = Board()
+  for bin in bins { _ = board.add(bin) }
+  for sample in Board().sheets { board.remove(sample.id) }
+  board
+}

@@ -7,18 +7,29 @@ import ./planning { Stop }
 import ./wording
 
 // `stop` is the bin's place in walking order, by which its location is sorted.
-pub data Job { id: Int, stop: Int, location: Text, item: Text, stock: Text, method: Text, sole_winner: Method?, steps: Text }
+pub data Job {
+  id: Int,
+  stop: Int,
+  location: Text,
+  item: Text,
+  stock: Text,
+  method: Text,
+  sole_winner: Method?,
+  steps: Text,
+  differs_from_stamp: Bool,
+}
+
 pub Job is fields.Fields
 
 pub fn job_for(place: Int, stop: Stop, planned: Method, assumptions: Assumptions) -> Job {
   claim result.method == wording.verdict(stop.choices(planned))
+  claim result.differs_from_stamp == (stop.choices(planned) != stop.stamp())
 
   // A bin that keeps its stamp is only given a single method if it beats both of the others.
-  claim if stop.choices(planned) == stop.stamp() {
+  claim if not result.differs_from_stamp {
     every method: Method {
-      (result.sole_winner == method) == every other: Method {
-        other == method or stop.score(method) < stop.score(other)
-      }
+      (result.sole_winner == method)
+        == every other: Method { other == method or stop.score(method) < stop.score(other) }
     }
   }
 
@@ -41,5 +52,6 @@ pub fn job_for(place: Int, stop: Stop, planned: Method, assumptions: Assumptions
     method: wording.verdict(winners),
     sole_winner: winners.sole(),
     steps: choices.join(" Or: "),
+    differs_from_stamp: winners != stop.stamp(),
   }
 }

@@ -3,7 +3,8 @@ import ./numbers { Format }
 
 // Sends each number as it's typed. While the text isn't valid, the sheet goes back to the value
 // from before the edit, so that rubbing out "2,400" doesn't leave it at 2. If the number
-// on show is only provisional, `fallback` is the one to go back to.
+// on show is only provisional, `fallback` is the one to go back to. If a blank is valid,
+// `blank` says what it means.
 pub view NumberField<T: Owned + Copy + Equal>(
   label: Str,
   number: T,
@@ -12,12 +13,14 @@ pub view NumberField<T: Owned + Copy + Equal>(
   prefix: Str = "",
   suffix: Str = "",
   fallback: T? = none,
+  blank: Str = "",
 ) {
   var typed: Text? = none
   var before_edit = number
 
   live read = format.read
   live write = format.write
+  live in_use: Text = if @write(number).is_empty() { blank } else { @write(number) }
 
   // What was typed gives way if the number is changed from elsewhere, such as another tab.
   live draft: Text? = if @typed is some(text) and (@read(text) else @before_edit) == number {
@@ -36,7 +39,7 @@ pub view NumberField<T: Owned + Copy + Equal>(
 
   fn finish() {
     if @is_invalid {
-      toasts.show("{label} is still {prefix}{@write(number)}. {format.hint}", kind: :warning)
+      toasts.show("{label} is still {prefix}{@in_use}. {format.hint}", kind: :warning)
     }
 
     @typed = none
@@ -54,7 +57,8 @@ pub view NumberField<T: Owned + Copy + Equal>(
     if not prefix.is_empty() { <span class="typed">{prefix}</span> }
     <input
       class="typed"
-      style.--characters="{@write(number).size}"
+      style.--characters="{@in_use.size}"
+      placeholder={blank}
       inputmode="decimal"
       autocomplete="off"
       aria-label={label}
@@ -66,9 +70,7 @@ pub view NumberField<T: Owned + Copy + Equal>(
     />
     <small>{suffix}</small>
     if @is_invalid {
-      <span class="problem" role="alert">
-        "{format.hint} Still using {prefix}{@write(number)}."
-      </span>
+      <span class="problem" role="alert">"{format.hint} Still using {prefix}{@in_use}."</span>
     }
   </span>
 }

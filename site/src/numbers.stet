@@ -1,6 +1,7 @@
 // Reads the numbers that people type, and writes those that the sheet shows, without rounding.
 import ./assumptions { Hundredths, Percent, Seconds }
 import ./bin { Dollars, Quantity, UnitValue, WholePercent }
+import ./board { Hours }
 import ./estimates { Pieces }
 import ./scores { Figure }
 
@@ -47,6 +48,14 @@ pub fn percent() -> Format<Percent> {
   }
 }
 
+pub fn hours() -> Format<Hours?> {
+  Format {
+    read: read_hours,
+    write: write_hours,
+    hint: "Enter 0.01 to 200, with up to 2 decimals, or leave it blank.",
+  }
+}
+
 fn read_quantity(text: Str) -> Quantity? { Quantity.of(try (try plain_digits(text)).to_int()) }
 
 fn read_unit_value(text: Str) -> UnitValue? {
@@ -64,6 +73,12 @@ fn read_seconds(text: Str) -> Seconds? { Seconds.of(try Hundredths.read(try plai
 fn read_percent(text: Str) -> Percent? {
   digits = try plain_digits(text.trim().strip_suffix("%") else text)
   Percent.of(try Hundredths.read(digits))
+}
+
+// A blank is a valid entry, which sets no limit.
+fn read_hours(text: Str) -> (Hours?)? {
+  if text.is_blank() { return some(none) }
+  some(some(try Hours.of(try Hundredths.read(try plain_digits(text)))))
 }
 
 // Tidies "2,400", ".5" and "3." for reading. A comma that doesn't mark thousands is refused, since
@@ -89,6 +104,7 @@ fn write_unit_value(value: UnitValue) -> Text { exact(Figure.units(value.units *
 fn write_whole_percent(number: WholePercent) -> Text { "{number}" }
 fn write_seconds(number: Seconds) -> Text { short(number) }
 fn write_percent(number: Percent) -> Text { short(number) }
+fn write_hours(limit: Hours?) -> Text { short(limit else return "") }
 
 pub fn short(number: Hundredths) -> Text { number.text().without_trailing_zeros().with_commas() }
 

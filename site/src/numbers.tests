@@ -42,3 +42,9 @@ expect exact(1200.5, places: 3) == "1,200.500"
 test "a total is written as a figure is" (millionths: Size) {
   expect total(millionths) == exact(Figure.units(millionths))
 }
+
+test "the hours are blank, or 0.01 to 200 with up to two decimals" {
+  expect read_hours(" ") is some(none)
+  expect read_hours(".01") == some(some(0.01)) and read_hours("200") == some(some(200))
+  expect read_hours(each("0", "-1", "200.01", "0.655", "1,5", ".", "2 h")) is none
+}

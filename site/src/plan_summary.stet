@@ -1,4 +1,5 @@
-// The boxes above the crew list, with what the whole count comes to.
+// The boxes above the crew list, with the hours available and what the whole count comes to.
+import ./number_field { NumberField }
 import ./numbers
 import ./state
 import ./wording
@@ -6,20 +7,39 @@ import ./wording
 live totals = state.plan.totals
 
 pub view PlanSummary() {
-  <dl class="totals">
+  <div class="totals">
+    <label class="box">
+      <span class="printed">"Hours available"</span>
+      <NumberField
+        label="Hours available"
+        blank="no limit"
+        number={state.clipboard.hours}
+        format={numbers.hours()}
+        on.enter={state.set_hours(value)}
+      />
+    </label>
     <Total title="Total minutes" figure={@totals.minutes.text().with_commas()}>
-      <dd class="note duration">{wording.duration(@totals.minutes)}</dd>
+      <small class="duration">{wording.duration(@totals.minutes)}</small>
     </Total>
     <Total title="Money at risk" figure="${numbers.total(@totals.money)}"/>
     <Total title="Packs opened" figure={@totals.packs.with_commas()}/>
     <Total title="Total score" figure={numbers.total(@totals.score)}/>
-  </dl>
+  </div>
+  <div class="fit" role="status">
+    if state.plan.fit is some(fit) {
+      <strong class="printed margin" class.short={fit.spare < 0}>{wording.margin(fit)}</strong>
+      if fit.spare < 0 {
+        <span>"No plan fits the hours, so this one takes the least time possible."</span>
+      }
+      <span class="changes">{wording.changes(fit)}</span>
+    }
+  </div>
 }
 
 view Total(title: Str, figure: Str, children: view()) {
   <div class="box">
-    <dt class="printed">{title}</dt>
-    <dd class="typed total">{figure}</dd>
+    <span class="printed">{title}</span>
+    <span class="typed total">{figure}</span>
     children()
   </div>
 }

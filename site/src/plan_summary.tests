@@ -1,7 +1,7 @@
-import test_tabs { css, open_tab }
+import test_tabs { BrowserTab, css, open_tab, role }
 import ./assumptions { Assumptions }
 import ./bin { Bin }
-import ./helpers { board_with, open_board, totals_on }
+import ./helpers { board_of, board_with, open_board, stamped, totals_on }
 import ./samples { washers }
 import ./scores { Weights }
 
@@ -21,4 +21,122 @@ test "a dozen of the dearest bins add up exactly" {
   for _ in 0..11 { _ = board.add(bin) }
   expect totals_on(open_board(board))
     == ["1,600,000.8", "$1,200,000,000,000.00", "0", "12,000,000,000,000.00"]
+}
+
+// The first word of each row's method, with a star if it's marked "To fit the hours".
+fn orders(tab: BrowserTab) -> Text {
+  cells = tab.texts(css(".crew div:has(> .method)"))
+  cells
+    .map(cell => cell.cut(' ').0 + if cell.ends_with("To fit the hours") { "*" } else { "" })
+    .join(" ")
+}
+
+test "at 0.65 hours the bearings are weighed, and their sheet keeps its stamp" {
+  tab = open_tab("/")
+  tab.click(role(:tab, "Ball bearings"))
+  sheet = tab.texts(css(".score, .outcome, .mark, .band"))
+  tab.type("Hours available", "0.65")
+  expect orders(tab) == "Trust Weigh Weigh* Trust Tie:"
+  expect tab.texts(css(".crew .steps"))[2] == tab.texts(css(".instructions"))[1]
+  expect totals_on(tab) == ["38.2", "$29.766", "2", "305.63"]
+  expect tab.texts(css(".margin, .changes")) == [
+    "0.8 minutes to spare",
+    "1 row differs from its stamp, with $11.625 more at risk than with no limit.",
+  ]
+  expect stamped(tab) == [:count] and tab.texts(css(".score, .outcome, .mark, .band")) == sheet
+  expect tab.texts(css(".instead"))
+    == ["To fit the hours, the crew is told instead: Weigh against a sample"]
+
+  tab.click("Try $10,000.00")
+  expect orders(tab) == "Trust Weigh Weigh* Trust Tie:" and totals_on(tab)[3] == "305.63"
+  tab.click(role(:tab, "Flange nuts"))
+  expect not tab.is_visible(css(".instead")) and not tab.is_visible(css(".short"))
+}
+
+test "at 0.5 hours nothing fits, until the limit is rubbed out" {
+  tab = open_tab("/")
+  tab.type("Hours available", "0.5")
+  expect tab.texts(css(".short")) == ["2.1 minutes short"]
+  expect orders(tab) == "Trust Trust* Trust* Trust Tie:"
+  expect totals_on(tab) == ["32.1", "$61.164", "0", "434.22"]
+
+  tab.type("Hours available", "")
+  expect orders(tab) == "Trust Weigh Count Trust Tie:" and not tab.is_visible(css(".margin"))
+}
+
+test "hours that aren't valid leave the limit as it was" {
+  tab = open_tab("/")
+  tab.type("Hours available", "201")
+  expect tab.has_text(css(".problem"), "Still using no limit.")
+  tab.type("Hours available", "0.65")
+  tab.press("enter")
+  tab.type("Hours available", "0.651")
+  expect tab.has_text(css(".problem"), "Still using 0.65.") and totals_on(tab)[0] == "38.2"
+}
+
+const bearings = samples.all[2]
+
+test "the aisle's plan as the hours shrink, and after a reload" {
+  tab = open_board(board_of([
+    Bin { ..bearings, location: "A-10" },
+    Bin { ..washers, location: "a-2", unit_value: 3 },
+    Bin { ..washers, location: "A-9", unit_value: 0.2 },
+  ]))
+  expect tab.texts(css(".duration")) == ["1 h 1.6 min"]
+  for (hours, methods, figures) in [
+    ("", "Count Weigh Count", "61.6 $22.71 37 433.95"),
+    ("1", "Count Trust* Count", "57.5 $27.42 36 439.10"),
+    ("0.95", "Count Trust* Weigh*", "54.8 $39.045 22 458.425"),
+    ("0.9", "Weigh* Weigh Count", "28.3 $65.46 17 474.50"),
+  ] {
+    tab.type("Hours available", hours)
+    expect orders(tab) == methods and totals_on(tab).join(" ") == figures
+  }
+
+  tab.reload()
+  expect tab.value("Hours available") == "0.9" and orders(tab) == "Weigh* Weigh Count"
+}
+
+test "of two like bins the first on the walk keeps its stamp, however the list is sorted" {
+  tab = open_board(board_of([
+    Bin { ..bearings, location: "C-10" },
+    Bin { ..bearings, location: "C-2" },
+  ]))
+  tab.type("Hours available", "0.33")
+  expect orders(tab) == "Count Count" and totals_on(tab)[0] == "19.8"
+  expect tab.texts(css(".margin")) == ["0.0 minutes to spare"]
+
+  tab.type("Hours available", "0.32")
+  for column in ["Location", "Location", "Bin", "Bin", "Method", "Method"] {
+    tab.click(role(:button, column))
+    is_reversed = tab.texts(css(".crew .location")) == ["C-10", "C-2"]
+    expect orders(tab) == if is_reversed { "Weigh* Count" } else { "Count Weigh*" }
+    expect totals_on(tab) == ["17.1", "$20.625", "16", "203.525"]
+  }
+}
+
+test "the hours bind even when minutes have no weight" {
+  tab = open_board(board_with(washers, Weights { minutes: 0, packs: 0 }, Assumptions {}))
+  expect totals_on(tab)[0] == "435.6"
+  tab.type("Hours available", "2")
+  expect orders(tab) == "Weigh* Count Count Trust* Tie:"
+  expect totals_on(tab) == ["107.2", "$10.632", "36", "53.16"]
+}
+
+// Weighing takes 9.2 minutes and risks 19.05 pieces. Trusting now takes 25.0, and risks 42.6.
+test "a limit can lower the money at risk" {
+  var board = board_of([washers])
+  board.weights = Weights { minutes: 0, money: 0 }
+  board.assumptions = Assumptions { seconds_to_tally_pack: 60 }
+  board.hours = 0.2
+  expect open_board(board).texts(css(".changes"))
+    == ["1 row differs from its stamp, with $0.942 less at risk than with no limit."]
+}
+
+test "a row that leaves out the slow part of a tie is marked" {
+  var board = board_of([washers])
+  board.weights = Weights { minutes: 0, money: 0, packs: 0 }
+  board.hours = 0.2
+  expect open_board(board).texts(css(".crew .method, .to-fit"))
+    == ["Tie: weigh against a sample or trust sealed packs", "To fit the hours"]
 }

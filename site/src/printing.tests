@@ -92,6 +92,16 @@ test "a half-typed entry is printed as the number that's in use" {
   expect tab.value("Pack size") == "100" and tab.count(css(".problem")) == 0
 }
 
+test "a shortfall is on paper, and the sheet still fits with the crew's orders under its stamp" {
+  tab = open_tab("/")
+  tab.click(role(:tab, "Ball bearings"))
+  tab.type("Hours available", "0.5")
+  print(tab)
+  expect tab.texts(css(".short")) == ["2.1 minutes short"] and tab.count(css(".to-fit")) == 2
+  expect tab.is_visible(css(".instead")) and tab.is_visible(css(".changes"))
+  expect tab.value("Hours available") == "0.5" and fits_on_one_page(tab)
+}
+
 test "the longest entries aren't cut off" {
   bin = Bin {
     name: "M6 x 20 stainless hex socket cap screws, DIN 912, aisle 14 bay C",

@@ -3,7 +3,7 @@ import storage
 import ./assumptions { Assumptions }
 import ./bands { find_bands }
 import ./bin { Bin, UnitValue }
-import ./board { Board, Sheet }
+import ./board { Board, Hours, Sheet }
 import ./plan { Plan }
 import ./scores { Criterion, Weight }
 
@@ -64,6 +64,8 @@ pub fn undo_reset(before: Assumptions) { @saved.change(it => it.assumptions.undo
 pub fn set_weight(criterion: Criterion, weight: Weight) {
   @saved.change(it => it.weights.set(criterion, weight))
 }
+
+pub fn set_hours(hours: Hours?) { @saved.change(it => it.hours = hours) }
 
 pub fn open(id: Int) {
   @tried_value = none

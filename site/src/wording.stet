@@ -4,6 +4,7 @@ import ./bin { Bin, UnitValue }
 import ./estimates { Estimate, Tenths }
 import ./methods { Work }
 import ./numbers
+import ./plan { Fit }
 import ./scores { Weights, Winners }
 
 // Tells the crew what to do, leaving out any step that has nothing in it.
@@ -77,4 +78,14 @@ pub fn exchange_rate(weights: Weights) -> Text {
 
 pub fn duration(minutes: Tenths) -> Text {
   "{(minutes.units / 600).with_commas()} h {Tenths.units(minutes.units % 600)} min"
+}
+
+pub fn margin(fit: Fit) -> Text {
+  "{fit.spare.abs().text().with_commas()} minutes {if fit.spare < 0 { "short" } else { "to spare" }}"
+}
+
+pub fn changes(fit: Fit) -> Text {
+  rows = fit.rows_changed.with_noun("row differs from its stamp", "rows differ from their stamps")
+  direction = if fit.extra_money < 0 { "less" } else { "more" }
+  "{rows}, with ${numbers.total(fit.extra_money.abs())} {direction} at risk than with no limit."
 }
