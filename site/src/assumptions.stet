@@ -41,6 +41,6 @@ pub fn Assumptions.undo_reset(edit self, before: Assumptions) {
   put_back(edit @pack_error, reset.pack_error, before.pack_error)
 }
 
-fn put_back<T: Equal + Copy + Owned>(edit number: T, reset: T, before: T) {
+pub fn put_back<T: Equal + Copy + Owned>(edit number: T, reset: T, before: T) {
   if number == reset { number = before }
 }

@@ -102,6 +102,15 @@ pub fn Board.remove(edit self, id: Int) {
   if @sheets.size > 1 { _ = @sheets.remove(at) }
 }
 
+pub fn Board.replace_all(edit self, bins: [Bin]) {
+  require bins.size > 0
+  claim @sheets.map(sheet => sheet.bin) == bins and keeps_the_rest(self, old self)
+
+  first_id = @next_id
+  @sheets = List.filled_by(bins.size, at => Sheet { id: first_id + at, bin: bins[at] })
+  @next_id += bins.size
+}
+
 // Puts a removed sheet back where it was, since the ids give the order, and returns its id. If the
 // browser's data was cleared meanwhile, another bin may have that id, and this one then goes last.
 pub fn Board.restore(edit self, removed: Sheet) -> Int {

@@ -1,0 +1,66 @@
+// Puts a stock list on the board, and takes it off again.
+import ./assumptions { put_back }
+import ./bin { Bin }
+import ./board { Board, Sheet }
+import ./stock_list { identity }
+
+pub type Mode = add_and_update | replace_all
+
+pub data Update { id: Int, before: Bin, after: Bin }
+
+// What a paste did.
+pub data Paste { added: List<Sheet> = [], updated: List<Update> = [], removed: List<Sheet> = [] }
+
+pub fn paste(edit board: Board, text: Str, mode: Mode) -> Paste {
+  claim if fails { identical(board, old board) }
+
+  bins = stock_list.read(text)
+  match mode {
+    :add_and_update => add_and_update(edit board, bins)
+    :replace_all => replace_all(edit board, bins)
+  }
+}
+
+fn add_and_update(edit board: Board, bins: [Bin]) -> Paste {
+  known = board.sheets.map(sheet => identity(sheet.bin.location, sheet.bin.name))
+  var done = Paste {}
+  for bin in bins {
+    if known.find(identity(bin.location, bin.name)) is some(at) {
+      (id, before) = (board.sheets[at].id, board.sheets[at].bin)
+      after = Bin { ..bin, location: before.location, name: before.name }
+      board.set_bin(id, after)
+      done.updated.push(Update { id, before, after })
+    } else {
+      done.added.push(Sheet { id: board.add(bin), bin })
+    }
+  }
+
+  done
+}
+
+fn replace_all(edit board: Board, bins: [Bin]) -> Paste {
+  removed = board.sheets
+  board.replace_all(bins)
+  Paste { added: board.sheets, removed }
+}
+
+// Whatever she has changed since the paste is newer, and stays.
+pub fn undo(edit board: Board, done: Paste) {
+  for sheet in done.removed { _ = board.restore(sheet) }
+  for sheet in done.added {
+    if board.sheets.has(sheet) { board.remove(sheet.id) }
+  }
+
+  for update in done.updated {
+    sheet = board.sheets.first_where(it => it.id == update.id) else continue
+    board.set_bin(update.id, update.taken_back_from(sheet.bin))
+  }
+}
+
+fn Update.taken_back_from(self, take bin: Bin) -> Bin {
+  put_back(edit bin.quantity, @after.quantity, @before.quantity)
+  put_back(edit bin.unit_value, @after.unit_value, @before.unit_value)
+  put_back(edit bin.pack_size, @after.pack_size, @before.pack_size)
+  put_back(edit bin.sealed_percent, @after.sealed_percent, @before.sealed_percent)
+  bin
+}
