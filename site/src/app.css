@@ -37,6 +37,8 @@
 
 h1 { font-size: clamp(1.5rem, 5vw, 2.25rem); line-height: 1.1 }
 
+.tools { display: flex; align-items: center; gap: 0.5rem; margin-left: auto }
+
 .form-number { flex: none; font-size: 0.8125rem; line-height: 1.25; text-align: right }
 .form-number b { display: block; color: var(--red); font-size: 1.25rem }
 
@@ -44,6 +46,8 @@ h1 { font-size: clamp(1.5rem, 5vw, 2.25rem); line-height: 1.1 }
 
 @media screen and (max-width: 50rem) {
   .board { margin-bottom: 0; padding-inline: 0.35rem }
+  .masthead { flex-wrap: wrap; row-gap: 0.5rem }
+  .tools { width: 100% }
   .form-number { display: none }
 }
 

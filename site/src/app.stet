@@ -7,6 +7,7 @@ import ./bin_fields { BinFields }
 import ./bin_tabs { BinTabs }
 import ./comparison { Comparison }
 import ./crew_list { CrewList }
+import ./paste_dialog { PasteButton }
 import ./ruler { Ruler }
 import ./state
 
@@ -46,6 +47,7 @@ view Masthead() {
       <h1>"How to Count This Bin"</h1>
       <p>"Fill in the bin and weight what matters to you. The lowest score gets the stamp."</p>
     </div>
+    <div class="tools screen-only"><PasteButton/></div>
     <p class="form-number printed">"Annual stock count" <b>"Form SC-3"</b></p>
   </header>
 }

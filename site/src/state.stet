@@ -4,6 +4,7 @@ import ./assumptions { Assumptions }
 import ./bands { find_bands }
 import ./bin { Bin, UnitValue }
 import ./board { Board, Hours, Sheet }
+import ./pasting { Mode, Paste }
 import ./plan { Plan }
 import ./scores { Criterion, Weight }
 
@@ -86,3 +87,14 @@ pub fn remove_open_sheet() {
 }
 
 pub fn restore(removed: Sheet) { open(@saved.change(it => it.restore(removed))) }
+
+pub fn paste(text: Str, mode: Mode) -> Paste {
+  done = @saved.change(it => pasting.paste(edit it, text, mode))
+  @tried_value = none
+  done
+}
+
+pub fn undo_paste(done: Paste) {
+  @tried_value = none
+  @saved.change(it => pasting.undo(edit it, done))
+}

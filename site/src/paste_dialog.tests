@@ -1,0 +1,81 @@
+import test_tabs { BrowserTab, css, open_tab, role }
+import ./helpers { totals_on }
+import ./samples
+
+with test_tabs
+
+const aisle = """
+  Location|Item|Quantity|Unit value|Pack size|Still sealed
+  A-10|Ball bearings|180|$12.50|10|85%
+  a-2|1/4" washers|2,400|3|100|90
+  A-9|Hex nuts|2400|.20|100|90
+  """
+
+fn paste_in(tab: BrowserTab, text: Str, button: Str) {
+  tab.click("Paste a stock list")
+  tab.type("Stock list", text.replace("|", "\t"))
+  tab.click(button)
+}
+
+fn items(tab: BrowserTab) -> List<Text> { tab.texts(css(".crew .item")) }
+
+fn sample_items() -> List<Text> { samples.all.map(bin => bin.name) }
+
+test "the aisle replaces the samples, and Undo brings them back" {
+  tab = open_tab("/")
+  tab.click("Try $2.431")
+  paste_in(tab, aisle, "Replace all bins")
+  expect tab.has_text(css(".toast"), "Added 3 bins, updated 0 and removed 5.")
+  expect tab.texts(css(".crew .location")) == ["a-2", "A-9", "A-10"]
+  expect items(tab) == [`1/4" washers`, "Hex nuts", "Ball bearings"]
+  expect tab.texts(css(".crew .method"))
+    == ["Count every piece", "Weigh against a sample", "Count every piece"]
+  expect totals_on(tab) == ["61.6", "$22.71", "37", "433.95"]
+
+  // A tried value doesn't follow to the bin that takes the sheet's place.
+  expect tab.value("Unit value") == "12.50"
+  tab.click("Try $10,000.00")
+  tab.click("Undo")
+  expect items(tab) == sample_items() and tab.value("Unit value") == "0.04"
+}
+
+test "adding and updating changes one bin and adds another, but only once" {
+  tab = open_tab("/")
+  paste_in(tab, aisle, "Replace all bins")
+  for news in ["Added 1 bin, updated 1 and removed 0.", "Added 0 bins, updated 2 and removed 0."] {
+    paste_in(tab, "a-9|HEX NUTS|2400|0.04|100|90\n|Rivets|60|0.35|50|0", "Add and update")
+    expect tab.is_visible(news)
+    expect items(tab) == [`1/4" washers`, "Hex nuts", "Ball bearings", "Rivets"]
+    expect tab.texts(css(".crew .method"))[1..]
+      == ["Trust sealed packs", "Count every piece", "Tie: count every piece or trust sealed packs"]
+    expect totals_on(tab) == ["58.3", "$20.646", "36", "408.43"]
+  }
+}
+
+test "either button refuses a list with bad lines, and keeps her text" {
+  text =
+    "B-1|Pins|500|0.10|50|80\n\nB-2|Clips|500|0,04|50|80\nB-3|Studs|500|0.10|50\nb-1|pins|9|1|1|0"
+  tab = open_tab("/")
+  paste_in(tab, text, each("Add and update", "Replace all bins"))
+  expect tab.texts(css(".refusal li")) == [
+    "Line 3: The unit value can't be “0,04”. Enter $0.001 to $10,000, with up to 3 decimals.",
+    "Line 4: It has 5 cells, and needs 6, with tabs between them.",
+    "Line 5: It repeats the location and item of line 1.",
+  ]
+  expect tab.value("Stock list") == text.replace("|", "\t")
+
+  tab.click("Cancel")
+  expect items(tab) == sample_items() and tab.count(css(".toast")) == 0
+  tab.click("Paste a stock list")
+  expect tab.value("Stock list") == text.replace("|", "\t")
+}
+
+test "Undo keeps what another tab has changed since" {
+  (tab, other_tab) = (open_tab("/"), open_tab("/"))
+  paste_in(tab, aisle, "Replace all bins")
+  other_tab.type("Rough quantity", "190")
+  other_tab.type(role(:field, "Hours available"), "3")
+  tab.click("Undo")
+  expect items(tab) == ["Ball bearings"] + sample_items() and tab.value("Hours available") == "3"
+  expect tab.texts(css(".crew .stock")).first() == "About 190 at $12.50"
+}
