@@ -26,6 +26,8 @@
   box-shadow: 0 3px 5px #0007;
 }
 
+.paper:focus { outline: 0 }
+
 .open-sheet { display: grid; grid-template-columns: minmax(0, 1fr); gap: 0.75rem; margin: 0; padding: 0 }
 
 .masthead {
@@ -37,7 +39,7 @@
 
 h1 { font-size: clamp(1.5rem, 5vw, 2.25rem); line-height: 1.1 }
 
-.tools { display: flex; align-items: center; gap: 0.5rem; margin-left: auto }
+.tools { display: flex; align-items: center; gap: 0.5rem; width: 23rem; margin-left: auto }
 
 .form-number { flex: none; font-size: 0.8125rem; line-height: 1.25; text-align: right }
 .form-number b { display: block; color: var(--red); font-size: 1.25rem }

@@ -4,6 +4,7 @@ import widgets/toasts
 import ./aisle_rule { AisleRule }
 import ./assumptions_sheet { AssumptionsSheet }
 import ./bin_fields { BinFields }
+import ./bin_finder { BinFinder }
 import ./bin_tabs { BinTabs }
 import ./comparison { Comparison }
 import ./crew_list { CrewList }
@@ -20,7 +21,7 @@ claim never uses Window.print except [crew_list.print_sheets]
 view Page() {
   <main class="board light">
     <div class="clip"></div>
-    <div class="paper">
+    <div id="count-sheet" class="paper" tabindex="-1">
       <Masthead/>
       if state.is_unreadable {
         <p class="unreadable" role="alert">
@@ -47,7 +48,7 @@ view Masthead() {
       <h1>"How to Count This Bin"</h1>
       <p>"Fill in the bin and weight what matters to you. The lowest score gets the stamp."</p>
     </div>
-    <div class="tools screen-only"><PasteButton/></div>
+    <div class="tools screen-only"><BinFinder/><PasteButton/></div>
     <p class="form-number printed">"Annual stock count" <b>"Form SC-3"</b></p>
   </header>
 }

@@ -24,6 +24,8 @@ pub fn Bin.title(self) -> Text {
   if @name.is_blank() { "Unnamed bin" } else { @name.trim() }
 }
 
+pub fn Bin.label(self) -> Text { "{@location.trim()} {@title()}".trim() }
+
 // A part of a pack can't be sealed, so this rounds down.
 pub fn Bin.sealed_packs(self) -> Int {
   claim 0 <= result * @pack_size <= @quantity

@@ -6,16 +6,29 @@
   margin-block: -0.25rem -1rem;
 }
 
-.tabs { display: flex; flex-wrap: wrap; gap: 3px; min-width: 0; margin: 0; padding: 0; border: 0; box-shadow: none }
+/* The tabs keep to one row, which scrolls, so that they never push the sheet down. */
+.tabs {
+  display: flex;
+  gap: 3px;
+  min-width: 0;
+  margin: 0;
+  padding: 0;
+  overflow: auto hidden;
+  border: 0;
+  box-shadow: none;
+  scrollbar-width: thin;
+}
+
+.tabs span { display: block; overflow: hidden; text-overflow: ellipsis; scroll-margin-inline: 3rem }
 
 .tabs :global([role="tab"]) {
   display: block;
+  flex: none;
   max-width: 13rem;
   height: 2rem;
   min-height: 0;
   margin: 0;
   padding: 0 0.75rem;
-  overflow: hidden;
   border: var(--thin-rule);
   border-bottom: 0;
   border-radius: 6px 6px 0 0;
@@ -23,7 +36,6 @@
   box-shadow: none;
   color: var(--ink);
   font: 700 0.9375rem var(--font-heading);
-  text-overflow: ellipsis;
   white-space: nowrap;
 }
 

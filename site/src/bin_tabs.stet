@@ -14,17 +14,28 @@ action remove_open_sheet() {
   }
 }
 
+live labels = Map.of(state.clipboard.sheets, sheet => (sheet.id, sheet.bin.label()))
+live ids = state.clipboard.sheets.map(sheet => sheet.id)
+live open_id = state.sheet.id
+
 pub view BinTabs() {
+  task reveal_open_tab {
+    restart on @open_id
+
+    await next_draw()
+    Window.scroll_into_view("tab-{@open_id}")
+  }
+
   <div class="index screen-only">
     <tabs.Tabs
       id="bins"
       class="tabs"
       aria-label="Bins"
-      items={state.clipboard.sheets.map(sheet => sheet.id)}
-      selected={state.sheet.id}
+      items={@ids}
+      selected={@open_id}
       on.select={state.open(value)}
     >
-      view label(id) { {state.clipboard.sheet_or_first(id).bin.title()} }
+      view label(id) { <span id="tab-{id}">{@labels.get(id) else ""}</span> }
     </tabs.Tabs>
     <div class="buttons">
       <button
@@ -38,7 +49,7 @@ pub view BinTabs() {
       </button>
       <button
         class="small"
-        disabled={state.clipboard.sheets.size == 1}
+        disabled={@ids.size == 1}
         on.click={
           // The second half of a double click would remove the next bin too.
           if event.click_count <= 1 { remove_open_sheet() }

@@ -1,4 +1,6 @@
-import test_tabs { css, open_tab, role }
+import json
+import test_tabs { css, open_tab, role, wait }
+import ./helpers { long_aisle, open_board }
 
 with test_tabs
 
@@ -79,4 +81,23 @@ test "Undo brings a bin back even if a new one has taken its id" {
   tab.click("Undo")
   expect tab.texts(css(".crew .item"))[5..] == ["Pins", "Rivets"]
   expect tab.value("Item") == "Rivets"
+}
+
+test "with 105 bins the stamp stays where it was, and a crew row opens its sheet and tab in view" {
+  set_time_limit(120s)
+  tab = open_board(long_aisle(1))
+  tab.resize(1366, 700)
+  usual = tab.bounding_box(css("tfoot"))
+  tab.store(:unsent, "board", json.encode(long_aisle(105)))
+  expect tab.count(role(:tab)) == 105 and tab.bounding_box(css("tfoot")) == usual
+
+  wait(1s)
+  tab.click(role(:button, "Part 90"))
+  wait(1s)
+  expect tab.value("Item") == "Part 90"
+  for selector in [".boxes", ".stamp", "[role=tab][aria-selected=true]"] {
+    box = tab.bounding_box(css(selector))
+    expect box.x >= 0.0 and box.x + box.width <= 1366.0
+    expect box.y >= 0.0 and box.y + box.height <= 700.0
+  }
 }

@@ -13,7 +13,11 @@
   font: 700 0.9375rem var(--font-heading);
 }
 
+.jobs :global(thead th:first-child) { width: 8rem }
+.jobs :global(thead th:last-child) { width: 9rem }
+
 .item, .location { font-size: 1rem; overflow-wrap: anywhere }
+.item { text-align: start; text-decoration: underline dotted 1px; text-underline-offset: 0.25em; white-space: normal }
 .method { color: var(--method, inherit); font-size: 0.9375rem }
 .stock { display: block }
 .to-fit { display: block; color: var(--red); font-weight: 700 }
@@ -29,4 +33,5 @@
 
 @media print {
   .crew { break-before: page }
+  .item { text-decoration: none }
 }

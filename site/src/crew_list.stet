@@ -14,6 +14,12 @@ pub fn print_sheets() {
   Window.print()
 }
 
+fn open_sheet(id: Int) {
+  state.open(id)
+  Window.focus("count-sheet")
+  Window.scroll_to("count-sheet")
+}
+
 pub view CrewList() {
   live columns = [
     data_table.column("stop", "Location"),
@@ -48,7 +54,8 @@ view Cell(job: Job, field: Text) {
   match field {
     "stop" => <span class="typed location">{job.location}</span>
     "item" => <div>
-      <span class="typed item">{job.item}</span> <small class="stock">{job.stock}</small>
+      <button class="link typed item" on.click={open_sheet(job.id)}>{job.item}</button>
+      <small class="stock">{job.stock}</small>
     </div>
     "method" => <div>
       <span class="printed method" data-method={job.sole_winner?.name}>{job.method}</span>

@@ -2,7 +2,7 @@
 import json
 import test_tabs { BrowserTab, css, open_tab }
 import ./assumptions { Assumptions }
-import ./bin { Bin }
+import ./bin { Bin, Dollars }
 import ./board { Board }
 import ./methods { Method }
 import ./scores { Figure, Weights }
@@ -43,4 +43,16 @@ pub fn board_of(bins: [Bin]) -> Board {
   for bin in bins { _ = board.add(bin) }
   for sample in Board().sheets { board.remove(sample.id) }
   board
+}
+
+// Bins of up to 20,000 pieces, from "Part 0" at A-0 onward.
+pub fn long_aisle(size: Size) -> Board {
+  board_of(List.filled_by(size, at => Bin {
+    location: "A-{at}",
+    name: "Part {at}",
+    quantity: 20_000 - at * 7919 % 19_000,
+    unit_value: Dollars.units(1 + at * 613 % 4000),
+    pack_size: 250,
+    sealed_percent: 100,
+  }))
 }

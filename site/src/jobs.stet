@@ -6,10 +6,11 @@ import ./numbers
 import ./planning { Stop }
 import ./wording
 
-// `stop` is the bin's place in walking order, by which its location is sorted.
+// `stop` is the bin's place in walking order, by which its location is sorted. The table would
+// align a number to the right.
 pub data Job {
   id: Int,
-  stop: Int,
+  stop: Text,
   location: Text,
   item: Text,
   stock: Text,
@@ -45,7 +46,7 @@ pub fn job_for(place: Int, stop: Stop, planned: Method, assumptions: Assumptions
 
   Job {
     id: stop.sheet.id,
-    stop: place,
+    stop: place.zero_pad(9),
     location: bin.location.trim(),
     item: bin.title(),
     stock: "About {bin.quantity.with_commas()} at {numbers.price(bin.unit_value)}",
