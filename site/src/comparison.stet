@@ -2,6 +2,7 @@
 import ./methods { Method }
 import ./numbers
 import ./scores { Criterion, Figure }
+import ./planner
 import ./state
 import ./wording
 
@@ -67,10 +68,10 @@ pub view Comparison() {
 }
 
 view CrewOrders() {
-  live job = state.plan.jobs.first_where(it => it.id == state.sheet.id)
+  live job = planner.latest.jobs.first_where(it => it.id == state.sheet.id)
 
   if @job is some(job) and job.differs_from_stamp {
-    <p class="instead" data-method={job.sole_winner?.name}>
+    <p class="instead" class.screen-only={planner.is_outdated} data-method={job.sole_winner?.name}>
       "To fit the hours, the crew is told instead: " <b class="printed">{job.method}</b>
     </p>
   }

@@ -1,3 +1,5 @@
+.updating { margin-right: auto }
+
 .jobs { margin: 0.25rem 0 0; padding: 0; border: var(--thick-rule); border-radius: 0; background: none }
 
 .jobs :global(tr) { --row-background: var(--paper) }
@@ -34,4 +36,7 @@
 @media print {
   .crew { break-before: page }
   .item { text-decoration: none }
+
+  /* This is for a browser that prints without warning the page. */
+  .outdated > :global(:not(header)) { display: none }
 }

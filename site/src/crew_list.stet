@@ -3,13 +3,15 @@ import icons { Icon }
 import extra/data_table
 import ./jobs { Job }
 import ./plan_summary { PlanSummary }
+import ./planner
 import ./state
 
 // The page can't redraw while a handler is printing it, so it has to be ready beforehand.
 pub fn print_sheets() {
-  claim before Window.print() { state.stop_trying() called }
+  claim before Window.print() { state.stop_trying() called and planner.catch_up() called }
 
   state.stop_trying()
+  planner.catch_up()
   await next_draw()
   Window.print()
 }
@@ -28,11 +30,12 @@ pub view CrewList() {
     data_table.column("steps", "Work to expect", sortable: false),
     data_table.column("counted", "Counted", sortable: false, has_data: false),
   ]
-  live table = data_table.table(state.plan.jobs, job => "{job.id}", @columns, is_paged: false)
+  live table = data_table.table(planner.latest.jobs, job => "{job.id}", @columns, is_paged: false)
 
-  <section class="paper crew" aria-label="Crew list">
+  <section class="paper crew" class.outdated={planner.is_outdated} aria-label="Crew list">
     <header class="heading">
       <h2>"Crew list"</h2>
+      if planner.is_outdated { <p class="note updating">"Updating the plan…"</p> }
       <button class="small screen-only" on.click={await print_sheets()}>
         <Icon name={icons.printer}/>"Print the sheets"
       </button>

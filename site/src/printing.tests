@@ -1,5 +1,5 @@
 // What comes out on paper.
-import test_tabs { BrowserTab, css, open_tab, role }
+import test_tabs { BrowserTab, css, open_tab, role, wait }
 import ./assumptions { Assumptions }
 import ./bin { Bin }
 import ./board { Board }
@@ -59,6 +59,7 @@ test "a long crew list is printed in full" {
   var board = Board()
   for number in 0..400 { _ = board.add(Bin { ..washers, name: "Bin {number}" }) }
   tab = open_board(board)
+  wait(1s)
 
   // The Print button gives the page no chance to draw more rows, so they have to be there already.
   expect tab.count(css(".crew .item")) == 405

@@ -5,7 +5,6 @@ import ./bands { find_bands }
 import ./bin { Bin, UnitValue }
 import ./board { Board, Hours, Sheet }
 import ./pasting { Mode, Paste }
-import ./plan { Plan }
 import ./scores { Criterion, Weight }
 
 // Only the area :unsent outlasts a killed browser. Earlier builds saved in :local, so that board
@@ -34,7 +33,6 @@ pub live is_trying = @bin.unit_value != @written_bin.unit_value
 pub live contest = @clipboard.contest(@written_bin)
 pub live winners = @contest.winners(@bin.unit_value)
 pub live bands = find_bands(@contest)
-pub live plan = Plan(@clipboard)
 
 pub fn set_bin(changed: Bin) {
   id = @sheet.id
