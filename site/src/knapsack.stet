@@ -51,7 +51,11 @@ fn search<T: Number + Total>(bins: [Options], spare: Size) -> List<u8> {
 
 // Given the lowest scores of the bins after this one, fills in those with it, and returns its pick
 // for each amount of spare time.
-fn put_in_front<T: Number + Total>(options: Options, after: [T], edit totals: [T]) -> List<u8> {
+simd fn put_in_front<T: Number + Total>(
+  options: Options,
+  after: [T],
+  edit totals: [T],
+) -> List<u8> {
   require totals.size == after.size
 
   first = options.all[0].score

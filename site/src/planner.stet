@@ -24,7 +24,7 @@ task follow_changes {
   board = state.clipboard
   if @is_outdated and board.sheets.size > most_planned_at_once {
     // Another key may be on its way.
-    await sleep(150ms)
+    await sleep(100ms)
     if await worker.run(() => Plan(board)) is some(found) {
       (@planned_board, @latest) = (board, found)
     }

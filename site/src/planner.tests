@@ -21,7 +21,7 @@ test "a long aisle's plan follows the last entry within a second, and says so un
   tab.type("Hours available", "9")
 
   // The next entry comes before, during or after the worker's job.
-  wait(each(0ms, 155ms, 1s))
+  wait(each(0ms, 105ms, 1s))
   tab.type("Hours available", "5")
   expect tab.is_visible("Updating the plan…")
   wait(1s)

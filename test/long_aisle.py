@@ -1,0 +1,61 @@
+#!/usr/bin/env python3
+"""Plans 500 bins for 200 hours in the built page, and prints while a plan is still on its way.
+
+The times are only reported, since they depend on the machine."""
+import tempfile
+import time
+
+from chromium import Browser, serve_site
+
+HOURS = "[aria-label='Hours available']"
+IS_OUTDATED = "!!document.querySelector('.outdated')"
+TOTALS = "[...document.querySelectorAll('.total')].map(it => it.textContent).join(' ')"
+NEXT_FRAME = "new Promise(done => requestAnimationFrame(() => setTimeout(done)))"
+
+# These are dear and all sealed, so every method is worth trying and most of the time is spare.
+STOCK = "\n".join(
+    f"A-{at}\tPart {at}\t{20_000 - at * 7919 % 15_000}\t{5 + at % 97}\t500\t100" for at in range(500)
+)
+
+
+def click(browser, label):
+    buttons = "[...document.querySelectorAll('button')]"
+    browser.evaluate(f"{buttons}.find(it => it.textContent == {label!r}).click()")
+    browser.evaluate(NEXT_FRAME)
+
+
+def minutes_in(totals):
+    return float(totals.split()[0].replace(",", ""))
+
+
+with tempfile.TemporaryDirectory(ignore_cleanup_errors=True) as profile, Browser(profile) as browser:
+    browser.open(serve_site())
+    browser.expect("window.item?.value", "M6 washers")
+    click(browser, "Paste a stock list")
+    browser.type("textarea", STOCK)
+    click(browser, "Replace all bins")
+    browser.expect("document.querySelectorAll('.crew .item').length", 500)
+
+    for selector, text in [
+        ("[aria-label='Time to count a piece']", "0.2"),
+        (HOURS, "200"),
+        ("[aria-label='Rough quantity']", "19000"),
+        ("#item", "Rivets"),
+        (".boxes input", "Z-1"),
+        ("[aria-label='Time to weigh a load']", "30"),
+    ]:
+        start = time.monotonic()
+        browser.type(selector, text)
+        browser.evaluate(NEXT_FRAME)
+        drawn = time.monotonic() - start
+        browser.expect(IS_OUTDATED, False)
+        browser.evaluate(NEXT_FRAME)
+        print(f"{selector}: drawn in {drawn:.2f} s, planned in {time.monotonic() - start:.2f} s")
+
+    assert 11_990 < minutes_in(browser.evaluate(TOTALS)) <= 12_000
+
+    # Nothing else runs between the printing and this event, so it sees what went on the paper.
+    browser.evaluate(f"onafterprint = () => window.printed = {IS_OUTDATED} ? 'nothing' : {TOTALS}")
+    browser.type(HOURS, "190")
+    assert "stream" in browser.call("Page.printToPDF", transferMode="ReturnAsStream")
+    assert 11_390 < minutes_in(browser.evaluate("printed")) <= 11_400
