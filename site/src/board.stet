@@ -146,6 +146,13 @@ spec fn keeps_the_rest(after: Board, before: Board) -> Bool {
 pub proof fn undo_loses_nothing(board: Board, id: Int) {
   spec removed = board.sheet_or_first(id)
   claim undone(board, removed).sheets == board.sheets
+
+  // They're the same sheets, and there's only one way to order them by id.
+  spec at = board.sheets.find_where(sheet => sheet.id == removed.id) else 0
+  prove board.sheets[at] == removed
+  prove is_permutation(board.sheets.without(at) + [removed], board.sheets)
+  prove is_permutation(undone(board, removed).sheets, board.sheets)
+  permutation_sorted(undone(board, removed).sheets, board.sheets, (a, b) => a.id < b.id)
 }
 
 spec fn undone(board: Board, sheet: Sheet) -> Board {
