@@ -135,7 +135,7 @@ pub fn Board.restore(edit self, removed: Sheet) -> Int {
 }
 
 // A change to one sheet leaves what they all share alone, and frees no id for another bin to take.
-spec fn keeps_the_rest(after: Board, before: Board) -> Bool {
+pub spec fn keeps_the_rest(after: Board, before: Board) -> Bool {
   after.weights == before.weights
     and after.assumptions == before.assumptions
     and after.hours == before.hours

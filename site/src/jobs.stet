@@ -23,6 +23,7 @@ pub data Job {
 pub Job is fields.Fields
 
 pub fn job_for(place: Int, stop: Stop, planned: Method, assumptions: Assumptions) -> Job {
+  claim result.id == stop.sheet.id
   claim result.method == wording.verdict(stop.choices(planned))
   claim result.differs_from_stamp == (stop.choices(planned) != stop.stamp())
 

@@ -13,6 +13,10 @@ import ./walking
 pub data Stop { sheet: Sheet, contest: Contest }
 
 pub fn stops_on(board: Board) -> List<Stop> {
+  // Every bin is there once, with the figures that its own sheet has.
+  claim is_permutation(result.map(stop => stop.sheet), board.sheets)
+  claim every stop in result { stop.contest == board.contest(stop.sheet.bin) }
+
   walking.in_order(board.sheets).map(sheet => Stop { sheet, contest: board.contest(sheet.bin) })
 }
 

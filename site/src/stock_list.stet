@@ -12,10 +12,12 @@ pub fn identity(location: Str, item: Str) -> (Text, Text) {
 
 // Gives a bin for every row, or else fails with a reason for every bad line.
 pub fn read(text: Str) -> List<Bin> {
-  claim if succeeds { result.size > 0 }
+  claim if succeeds { result.size > 0 and result.size == rows_in(text).size }
 
   var bins = List<Bin>(), reasons = List<Text>(), first_lines = Map<(Text, Text), Int>()
-  for row in rows_in(text) {
+  for count, row in rows_in(text) {
+    invariant bins.size == count or not reasons.is_empty()
+
     var faults = List<Text>()
     if read_bin(row.cells, edit faults) is some(bin) { bins.push(bin) }
     if row.cells is [location, item, ..] and not item.is_empty() {
@@ -51,6 +53,8 @@ fn rows_in(text: Str) -> List<Row> {
 }
 
 fn read_bin(cells: [Text], edit faults: List<Text>) -> Bin? {
+  claim result is not none or not faults.is_empty()
+
   if cells.size != 6 {
     faults.push("It has {cells.size.with_noun("cell")}, and needs 6, with tabs between them.")
     return none
