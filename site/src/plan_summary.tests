@@ -1,9 +1,11 @@
 import test_tabs { BrowserTab, css, open_tab, role }
 import ./assumptions { Assumptions }
 import ./bin { Bin }
-import ./helpers { board_of, board_with, open_board, stamped, totals_on }
+import ./board { Hours }
+import ./helpers { figures_in, board_of, board_with, open_board, stamped, totals_on }
 import ./samples { washers }
-import ./scores { Weights }
+import ./scores { Figure, Weights }
+import ./methods
 
 with test_tabs
 
@@ -139,4 +141,35 @@ test "a row that leaves out the slow part of a tie is marked" {
   board.hours = 0.2
   expect open_board(board).texts(css(".crew .method, .to-fit"))
     == ["Tie: weigh against a sample or trust sealed packs", "To fit the hours"]
+}
+
+test "under any limit, the totals are the sums of the planned columns on the bins' own sheets" (
+  bin: Bin,
+  weights: Weights,
+  hours: Hours,
+) {
+  set_time_limit(120s)
+  var board = board_of([bin, washers, bearings])
+  board.weights = weights
+  board.hours = hours
+  tab = open_board(board)
+
+  var sums: List<Figure> = [0, 0, 0, 0]
+  for row, order in tab.texts(css(".crew .method")) {
+    tab.click(css(".crew tbody tr:nth-of-type({row + 1}) .item"))
+    workings = tab.texts(css(".working")).map(text => figures_in(text))
+    named =
+      methods.Method.all.filter(method => order.lower_ascii().contains(method.title.lower_ascii()))
+
+    // Of the methods in a tie, the slowest is the one that's planned.
+    column =
+      Int(named.min_by(method => -workings[Int(method)][0]) else panic("a row has no method"))
+    sums[0] += workings[column][0]
+    sums[1] += workings[column + 3][2]
+    sums[2] += workings[column + 6][0]
+    sums[3] += figures_in(tab.texts(css(".score"))[column])[0]
+    expect tab.is_visible(css(".instead")) == (named != stamped(tab))
+  }
+
+  expect figures_in(totals_on(tab).join(" ")) == sums
 }

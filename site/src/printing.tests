@@ -106,6 +106,7 @@ test "a shortfall is on paper, and the sheet still fits with the crew's orders u
 test "the longest entries aren't cut off" {
   bin = Bin {
     name: "M6 x 20 stainless hex socket cap screws, DIN 912, aisle 14 bay C",
+    location: "Mezzanine-14-C-0032",
     quantity: 10_000_000,
     unit_value: 9_999.999,
     pack_size: 10_000_000,
@@ -116,6 +117,7 @@ test "the longest entries aren't cut off" {
   tab = open_board(board_with(bin, Weights {}, rates))
   print(tab)
   expect tab.texts(css(".full-name")) == [bin.name] and not tab.is_visible(css("#item"))
+  expect tab.texts(css(".full-location")) == [bin.location]
   for selector in ["html", ".jobs", "td", "label", "input"] {
     expect not tab.overflows_horizontally(css(selector))
   }

@@ -88,6 +88,19 @@ test "what the first version saved is still read" {
   expect tab.texts(css(".crew .item, .crew .stock")) == ["Pins", "About 900 at $0.125"]
 }
 
+test "what the second version saved opens with no locations and no limit" {
+  pins = `{"name":"Pins","quantity":900,"unit_value":0.125,"pack_size":30,"sealed_percent":50}`
+  tab = open_tab("/")
+  tab.store(
+    :unsent,
+    "board",
+    `{"stet_version":2,"sheets":[{"id":7,"bin":` + pins + `}],"next_id":8}`,
+  )
+  tab.reload()
+  expect tab.value("Item") == "Pins" and tab.value(role(:field, "Location")) == ""
+  expect tab.value("Hours available") == ""
+}
+
 test "a board that an earlier build saved is carried on from" {
   board = board_with(Bin { ..washers, name: "Pins" }, Weights {}, Assumptions { sample_size: 7 })
   tab = open_tab("/")
