@@ -39,18 +39,22 @@
 
 h1 { font-size: clamp(1.5rem, 5vw, 2.25rem); line-height: 1.1 }
 
-.tools { display: flex; align-items: center; gap: 0.5rem; width: 23rem; margin-left: auto }
+.tools { display: flex; flex: none; align-items: center; gap: 0.5rem; width: 21rem; margin-left: auto }
 
 .form-number { flex: none; font-size: 0.8125rem; line-height: 1.25; text-align: right }
 .form-number b { display: block; color: var(--red); font-size: 1.25rem }
 
 .unreadable { padding: 0.5rem 0.75rem; background: var(--red); color: white }
 
+@media screen and (max-width: 64rem) {
+  .tools { width: 18rem }
+  .form-number { display: none }
+}
+
 @media screen and (max-width: 50rem) {
   .board { margin-bottom: 0; padding-inline: 0.35rem }
   .masthead { flex-wrap: wrap; row-gap: 0.5rem }
   .tools { width: 100% }
-  .form-number { display: none }
 }
 
 /* It's shrunk so that the count sheet and its assumptions share a page. */

@@ -23,7 +23,8 @@ label + label { border-left: var(--thin-rule) }
 }
 
 @media screen and (max-width: 64rem) {
-  .boxes { grid-template-columns: 0.8fr 1.15fr 1.1fr 1.05fr 1.1fr 0.85fr }
+  .boxes { grid-template-columns: 0.8fr 1.15fr 1.1fr 1.05fr 1.05fr 0.9fr }
+  label { padding-inline: 0.5rem }
 }
 
 @media screen and (max-width: 50rem) {

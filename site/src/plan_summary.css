@@ -1,7 +1,13 @@
-/* The gaps show the background, which rules a line between the boxes however they wrap. */
-.totals { display: flex; flex-wrap: wrap; gap: 1px; margin: 0; border: var(--thick-rule); background: #a9bcae }
+.totals { display: flex; flex-wrap: wrap; border: var(--thick-rule) }
 
-.box { display: block; flex: 1 1 auto; min-width: 8.5rem; padding: 0.4rem 0.75rem; background: var(--paper) }
+.box {
+  display: block;
+  flex: 1 1 auto;
+  min-width: 8.5rem;
+  padding: 0.4rem 0.75rem;
+  border-right: var(--thin-rule);
+  border-bottom: var(--thin-rule);
+}
 
 .printed { display: block; color: var(--ink); font-size: 0.8125rem }
 
