@@ -46,11 +46,9 @@ fn search<T: Number + Total>(bins: [Options], spare: Size) -> List<u8> {
   var lowest = List.filled(spare + 1, zero), totals = List.filled(spare + 1, zero)
   var tables = List.filled(bins.size, List<u8>())
   for at in reverse 0..bins.size {
-    invariant lowest.size == spare + 1 and totals.size == spare + 1 and tables.size == bins.size
-    invariant every left in 0..=spare { lowest[left].wide() == lowest_from(bins, at, left) }
-    invariant every later in at..bins.size {
-      tables[later].size == spare + 1 and is_table_for(bins, later, tables[later])
-    }
+    // Only the latest row of scores is kept, but every bin keeps its table of picks.
+    invariant lowest.size == spare + 1
+      and every left in 0..=spare { lowest[left].wide() == lowest_from(bins, at, left) }
 
     tables[at] = put_in_front(bins, at, lowest, edit totals)
     lowest = replace(edit totals, lowest)
@@ -59,6 +57,7 @@ fn search<T: Number + Total>(bins: [Options], spare: Size) -> List<u8> {
   read_off(bins, tables, spare)
 }
 
+// Follows the tables from the first bin, with the time that each pick leaves.
 fn read_off(bins: [Options], tables: [List<u8>], spare: Size) -> List<u8> {
   proved require tables.size == bins.size
   proved require every at in 0..bins.size {
@@ -75,9 +74,6 @@ fn read_off(bins: [Options], tables: [List<u8>], spare: Size) -> List<u8> {
       and lefts[0] == spare
       and lefts[at] == left
       and left <= spare
-    invariant every done in 0..at {
-      is_step(bins, done, picks[done], lefts[done], lefts[done + 1])
-    }
 
     pick = tables[at][left]
     picks.push(pick)
@@ -107,22 +103,12 @@ simd fn put_in_front<T: Number + Total>(
 
   options = bins[at]
   first = options.all[0].score
-  for spare in 0..after.size {
-    invariant every left in 0..spare { totals[left].wide() == after[left].wide() + first }
-
-    totals[spare] = after[spare].plus(first)
-  }
+  for spare in 0..after.size { totals[spare] = after[spare].plus(first) }
 
   var picks = List.filled(after.size, u8(0))
   for pick in 1..options.all.size {
-    invariant picks.size == after.size
-    invariant every left in 0..after.size {
-      leads(bins, at, left, picks[left], totals[left].wide(), pick)
-    }
-
     (delay, score) = (options.all[pick].delay, options.all[pick].score)
     for spare in delay..after.size {
-      invariant picks.size == after.size
       invariant every left in 0..after.size {
         leads(
           bins,

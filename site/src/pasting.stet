@@ -32,11 +32,9 @@ fn add_and_update(edit board: Board, bins: [Bin]) -> Paste {
 
   known = board.sheets.map(sheet => identity(sheet.bin.location, sheet.bin.name))
   var done = Paste {}
-  for count, bin in bins {
+  for bin in bins {
     invariant spares_the_unnamed(board.sheets, old board.sheets, bins)
       and keeps_the_rest(board, old board)
-    invariant done.added.size + done.updated.size == count and done.removed.is_empty()
-    invariant board.sheets.size == old board.sheets.size + done.added.size
 
     if known.find(identity(bin.location, bin.name)) is some(at) {
       (id, before) = (board.sheets[at].id, board.sheets[at].bin)

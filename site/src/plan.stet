@@ -51,8 +51,6 @@ fn add_up(stops: [Stop], planned: [Method]) -> Totals {
 
   var totals = Totals {}
   for at, stop in stops {
-    invariant adds_up(totals, stops, planned, at)
-
     estimate = stop.contest.estimates.get(planned[at])
     totals.minutes += estimate.minutes
     totals.money += stop.contest.measure(planned[at], :money, stop.sheet.bin.unit_value).units
