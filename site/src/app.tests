@@ -18,7 +18,7 @@ test "the largest bin is scored exactly, and fits the window" {
   tab.type("Error in a hand count", "100")
 
   // This is 604,500,000 min × 4 + $99,999,990,000 × 5 + 9,000,000 packs × 2.
-  expect tab.texts(css(".score")).first() == "502,435,950,000.000"
+  expect tab.texts(css(".score")).first() == "502,435,950,000.00"
   expect not tab.overflows_horizontally(css("html"))
 }
 

@@ -3,6 +3,7 @@ import ./methods { Method }
 import ./numbers
 import ./scores { Criterion, Figure }
 import ./planner
+import ./shown
 import ./state
 import ./wording
 
@@ -14,10 +15,6 @@ fn score(method: Method) -> Figure { state.contest.score(method, state.bin.unit_
 
 live ranked_scores = Method.all.map(method => score(method)).sorted()
 
-live places = numbers.places_for(
-  Method.all.flat_map(method => Criterion.all.map(criterion => part(method, criterion)))
-)
-
 // Every bar is to one scale, on which the worst score fills its column.
 fn bar_percent(points: Figure) -> F64 {
   if points == 0 { 0.0 } else { 100.0 * F64(points) / F64(@ranked_scores[2]) }
@@ -26,7 +23,7 @@ fn bar_percent(points: Figure) -> F64 {
 pub view Comparison() {
   <table
     aria-label="Ways to count this bin"
-    style.--longest-figure="{numbers.exact(@ranked_scores[2], places: @places).size}"
+    style.--longest-figure="{numbers.two_decimals(@ranked_scores[2].units).size}"
   >
     <thead>
       <tr>
@@ -103,7 +100,7 @@ view Part(method: Method, criterion: Criterion) {
         <Measure method={method} criterion={criterion}/>
         " " <span class="times">"× {state.weights.get(criterion)}"</span>
       </span>
-      <span class="typed part">{numbers.exact(@points, places: @places)}</span>
+      <span class="typed part">{numbers.two_decimals(@points.units)}</span>
     </div>
     <div class="bar" style.width="{bar_percent(@points)}%"></div>
   </td>
@@ -127,11 +124,12 @@ view Measure(method: Method, criterion: Criterion) {
 
 view Score(method: Method) {
   live points = score(method)
+  live points_worse = shown.points_worse(state.contest, method, state.bin.unit_value)
 
   <td data-method={method.name}>
     <div class="printed reminder" aria-hidden="true">{method.short_title}</div>
     <div class="line">
-      <span class="typed score">{numbers.exact(@points, places: @places)}</span>
+      <span class="typed score">{numbers.two_decimals(@points.units)}</span>
     </div>
     <div class="bar" style.width="{bar_percent(@points)}%"></div>
     <div class="outcome">
@@ -139,7 +137,7 @@ view Score(method: Method) {
         // A new key brings the stamp down again.
         <Stamp key="{state.sheet.id} {state.winners.is_tie()}"/>
       } else {
-        <small>"{numbers.exact(@points - @ranked_scores[0], places: @places)} points worse"</small>
+        <small>"{numbers.two_decimals(@points_worse)} points worse"</small>
       }
     </div>
   </td>

@@ -1,8 +1,9 @@
-import test_tabs { css, open_tab }
+import test_tabs { BrowserTab, css, open_tab, role }
 import ./assumptions { Assumptions }
 import ./bin { Bin }
 import ./estimates { Estimates }
-import ./helpers { board_with, figures_in, open_board }
+import ./helpers { board_with, figures_in, open_board, stamped, to_hundredth }
+import ./samples { washers }
 import ./scores { Weights }
 
 with test_tabs
@@ -54,6 +55,74 @@ test "every column in a tie is stamped as one" {
   expect tab.texts(css(".stamp")) == ["Tie", "Tie", "Tie"]
 }
 
+// A column's three parts, its score and what's under that.
+fn column_of(tab: BrowserTab, method: Method) -> Text {
+  tab.texts(css("[data-method={method.name}] :is(.part, .score, .outcome)")).join(" ")
+}
+
+test "parts and scores have two decimals and the workings stay exact, on screen and on paper" {
+  tab = open_tab("/")
+  tab.type("Rough quantity", "286")
+  tab.type("Unit value", "3.638")
+  tab.type("Pack size", "25")
+  tab.type("Still sealed", "50")
+  tab.set_printing(each(false, true))
+  expect column_of(tab, :count) == "25.60 10.40 10.00 46.00 Count this way"
+  expect column_of(tab, :weigh) == "28.80 38.89 2.00 69.69 23.69 points worse"
+  expect column_of(tab, :trust) == "9.60 51.33 0.00 60.93 14.93 points worse"
+  expect tab.texts(css("[data-method=count] .working"))[1]
+    == "0.572 pieces off at $3.638 $2.080936 × 5"
+}
+
+test "weighing the bearings risks exactly 80.625 points, and the half goes up" {
+  tab = open_tab("/")
+  tab.click(role(:tab, "Ball bearings"))
+  expect column_of(tab, :weigh) == "28.80 80.63 2.00 111.43 19.33 points worse"
+  expect tab.texts(css(".score"))[0] == "92.10"
+}
+
+// The exact differences are 102.02125 and 99.23225, which would both round down.
+test "points worse is the difference between the scores as shown" {
+  tab = open_tab("/")
+  tab.type("Unit value", "0.999")
+  expect tab.texts(css(".score")) == ["235.98", "133.95", "233.19"]
+  expect tab.texts(css(".outcome"))
+    == ["102.03 points worse", "Count this way", "99.24 points worse"]
+  expect tab.texts(css(".mark")) == ["Weigh from $0.157", "Count all from $2.431"]
+}
+
+// The exact scores are 215.768, 53.75425 and 53.841.
+test "a value that's only being tried is rounded too" {
+  tab = open_tab("/")
+  tab.click("Try $0.157")
+  expect column_of(tab, :count) == "170.00 3.77 42.00 215.77 162.02 points worse"
+  expect column_of(tab, :weigh) == "36.80 14.95 2.00 53.75 Count this way"
+  expect column_of(tab, :trust) == "20.40 33.44 0.00 53.84 0.09 points worse"
+}
+
+// The exact scores are 0.00024, 0.00081 and 0.00204.
+test "scores that only round to the same figure aren't a tie" {
+  bin = Bin { ..washers, quantity: 120, unit_value: 0.001 }
+  tab = open_board(board_with(bin, Weights { minutes: 0, money: 1, packs: 0 }, Assumptions {}))
+  expect tab.texts(css(".score")) == ["0.00", "0.00", "0.00"] and stamped(tab) == [:count]
+  expect tab.texts(css(".outcome")) == ["Count this way", "0.00 points worse", "0.00 points worse"]
+}
+
+test "scores in the billions are shown in full, each on one line" {
+  set_time_limit(120s)
+  tab = open_tab("/")
+  tab.type("Rough quantity", "9,999,999")
+  tab.type("Unit value", "9,999.999")
+  for width in [320, 801, 1366] {
+    tab.resize(width, 800)
+    expect tab.texts(css(".score")) == ["1,000,893,129.60", "4,000,045,061.60", "9,099,980,328.81"]
+    expect not tab.overflows_horizontally(css("html, .line"))
+    for method in Method.all {
+      expect tab.bounding_box(css("[data-method={method.name}] .score")).height < 40.0
+    }
+  }
+}
+
 fn read_figure(text: Str) -> Figure {
   Figure.read(text.replace(",", "")) else panic("not a figure")
 }
@@ -74,11 +143,12 @@ test "the parts on screen add up to the scores on screen, and the lowest are sta
 
   totals = tab.texts(css(".score")).map(text => read_figure(text))
   typed = board_with(bin, weights, Assumptions {}).contest(bin)
+  exact = Method.all.map(method => typed.score(method, bin.unit_value))
   for i, method in Method.all {
-    expect totals[i] == typed.score(method, bin.unit_value)
+    expect totals[i] == to_hundredth(exact[i])
     column = "[data-method={method.name}]"
     expect tab.texts(css("{column} .part")).sum(text => read_figure(text).units) == totals[i].units
-    expect tab.is_visible(css("{column} .stamp")) == (totals[i] == totals.min())
+    expect tab.is_visible(css("{column} .stamp")) == (exact[i] == exact.min())
   }
 }
 
@@ -102,6 +172,7 @@ test "all nine workings show the right figures, and multiply out to their parts"
   outcomes = tab.texts(css(".outcome"))
   best = totals.min() else panic("there are no scores")
 
+  var exact = List<Figure>()
   for i, method in Method.all {
     cost = Estimates(bin, assumptions).get(method)
     (minutes, pieces) = (read_figure("{cost.minutes}"), read_figure("{cost.pieces_at_risk}"))
@@ -112,14 +183,17 @@ test "all nine workings show the right figures, and multiply out to their parts"
     expect workings[i + 3] == [pieces, price, dollars, Figure(weights.money)]
     expect workings[i + 6] == [packs, Figure(weights.packs)]
     expect [parts[i], parts[i + 3], parts[i + 6]]
-      == [minutes * weights.minutes, dollars * weights.money, packs * weights.packs]
+      == [minutes * weights.minutes, to_hundredth(dollars * weights.money), packs * weights.packs]
     expect totals[i] == parts[i] + parts[i + 3] + parts[i + 6]
+    exact.push(minutes * weights.minutes + dollars * weights.money + packs * weights.packs)
+  }
 
-    if totals[i] > best {
+  for i, points in exact {
+    if points != exact.min() {
       expect figures_in(outcomes[i]) == [totals[i] - best]
     } else {
       expect outcomes[i]
-        == if totals.count(it => it == best) > 1 { "Tie" } else { "Count this way" }
+        == if exact.count(it => it == points) > 1 { "Tie" } else { "Count this way" }
     }
   }
 }

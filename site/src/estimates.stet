@@ -1,5 +1,5 @@
-// What a method's work costs. The page's only rounding is here, before the unit value or a weight
-// comes in. Rounding any later could make the winner flicker back and forth around a ruler mark.
+// What a method's work costs. This is the only rounding that decides a winner, and it's before the
+// unit value or a weight comes in. Any later, the winner could flicker around a ruler mark.
 import ./assumptions { Assumptions }
 import ./bin { Bin }
 import ./methods { Method, Work, just_covers }

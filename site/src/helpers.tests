@@ -29,6 +29,11 @@ pub fn figures_in(text: Str) -> List<Figure> {
   bare.words().list().filter_map(word => Figure.read(word))
 }
 
+// Rounds as the page should, by std's arithmetic and not by the page's own.
+pub fn to_hundredth(figure: Figure) -> Figure {
+  figure.round(2, :half_up) else panic("the figure is too large to round")
+}
+
 // The methods whose columns have a stamp on the open sheet.
 pub fn stamped(tab: BrowserTab) -> List<Method> {
   Method.all.filter(method => tab.is_visible(css("[data-method={method.name}] .stamp")))

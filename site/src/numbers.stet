@@ -1,9 +1,10 @@
-// Reads the numbers that people type, and writes those that the sheet shows, without rounding.
+// Reads the numbers that people type, and writes those that the sheet shows.
 import ./assumptions { Hundredths, Percent, Seconds }
 import ./bin { Dollars, Quantity, UnitValue, WholePercent }
 import ./board { Hours }
 import ./estimates { Pieces }
 import ./scores { Figure }
+import ./shown
 
 // How a field reads and writes one kind of number. The hint says what it accepts.
 pub data Format<T> { read: fn(Str) -> T?, write: fn(T) -> Text, hint: Text }
@@ -115,23 +116,18 @@ pub fn pieces(number: Pieces) -> Text {
 
 pub fn price(value: UnitValue) -> Text { "${write_unit_value(value)}" }
 
-pub type Places = Int where 2 <= it <= 6
-
-// Returns the fewest decimal places that show all of these figures exactly.
-pub fn places_for(figures: [Figure]) -> Places {
-  for places in 2..6 {
-    if figures.all(figure => figure.units % 10.pow(6 - places) == 0) { return places }
-  }
-
-  6
-}
-
-// Writes at least `places` decimals, so that a column lines up, and more if the figure has them.
-pub fn exact(figure: Figure, places: Places = 2) -> Text {
+// Writes two decimals, and more if the figure has them.
+pub fn exact(figure: Figure) -> Text {
   var text = figure.text()
-  spare_zeros = 6 - max(places, places_for([figure]))
+  spare_zeros = [10, 100, 1000, 10_000].count(step => figure.units % step == 0)
   text.truncate(text.size - spare_zeros)
   text.with_commas()
+}
+
+// Takes a figure's units, or a sum of them that may be too large to be a figure.
+pub fn two_decimals(millionths: i128) -> Text {
+  hundredths = shown.rounded(millionths) / 10_000
+  "{hundredths / 100}.{Int(hundredths % 100).zero_pad(2)}".with_commas()
 }
 
 // Writes a sum of figures, which may be too large to be one, as `exact` would.

@@ -1,3 +1,5 @@
+import ./helpers { to_hundredth }
+
 test "numbers are read as people write them" {
   expect read_quantity(" 2,400 ") == 2400
   expect read_unit_value("$1,250.5") == 1250.5
@@ -32,12 +34,23 @@ test "a field reads back what it wrote" (
   expect read_percent(write_percent(share)) == share
 }
 
-test "a figure is never rounded as it's written" (figure: Figure, places: Places) {
-  expect Figure.read(exact(figure, places).replace(",", "")) == figure
+test "an exact figure is never rounded as it's written" (figure: Figure) {
+  expect Figure.read(exact(figure).replace(",", "")) == figure
 }
 
 expect [price(0.04), price(0.157), price(10_000)] == ["$0.04", "$0.157", "$10,000.00"]
-expect exact(1200.5, places: 3) == "1,200.500"
+
+expect [exact(0), exact(1200.5), exact(2.0809), exact(2.08093), exact(2.080936)]
+  == ["0.00", "1,200.50", "2.0809", "2.08093", "2.080936"]
+
+test "a half goes up, and may carry" {
+  expect [0, 4999, 5000, 25_000, 1_005_000, 999_994_999, 999_995_000].map(it => two_decimals(it))
+    == ["0.00", "0.00", "0.01", "0.03", "1.01", "999.99", "1,000.00"]
+}
+
+test "any figure is written as its nearest hundredth" (millionths: Size) {
+  expect two_decimals(millionths) == exact(to_hundredth(Figure.units(millionths)))
+}
 
 test "a total is written as a figure is" (millionths: Size) {
   expect total(millionths) == exact(Figure.units(millionths))

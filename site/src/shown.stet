@@ -1,0 +1,22 @@
+// Rounds points and money to the two decimals that are shown. Stamps, ruler marks and plans go by the
+// exact figures. Amounts here are in millionths, as a Figure's units and the crew list's totals are.
+import ./bin { UnitValue }
+import ./methods { Method }
+import ./scores { Contest }
+
+pub fn rounded(millionths: i128) -> i128 {
+  require millionths >= 0
+
+  // It has two decimals, it's never more than 0.005 out, and a half goes up.
+  claim result % 10_000 == 0
+  claim -5000 < result - millionths <= 5000
+
+  (millionths + 5000) / 10_000 * 10_000
+}
+
+// The scores are rounded first, so that she gets the same answer by subtracting what she sees.
+pub fn points_worse(contest: Contest, method: Method, value: UnitValue) -> i128 {
+  lowest =
+    min(contest.score(:count, value), min(contest.score(:weigh, value), contest.score(:trust, value)))
+  rounded(contest.score(method, value).units) - rounded(lowest.units)
+}
