@@ -129,11 +129,3 @@ pub fn two_decimals(millionths: i128) -> Text {
   hundredths = shown.rounded(millionths) / 10_000
   "{hundredths / 100}.{Int(hundredths % 100).zero_pad(2)}".with_commas()
 }
-
-// Writes a sum of figures, which may be too large to be one, as `exact` would.
-pub fn total(millionths: i128) -> Text {
-  require millionths >= 0
-
-  fraction = exact(Figure.units(Int(millionths % 1_000_000)))
-  "{millionths / 1_000_000}".with_commas() + fraction[1..]
-}

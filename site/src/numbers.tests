@@ -52,8 +52,8 @@ test "any figure is written as its nearest hundredth" (millionths: Size) {
   expect two_decimals(millionths) == exact(to_hundredth(Figure.units(millionths)))
 }
 
-test "a total is written as a figure is" (millionths: Size) {
-  expect total(millionths) == exact(Figure.units(millionths))
+test "a total may be too large to be a figure" {
+  expect two_decimals(12_000_000_000_000_005_000) == "12,000,000,000,000.01"
 }
 
 test "the hours are blank, or 0.01 to 200 with up to two decimals" {

@@ -48,7 +48,7 @@ test "adding and updating changes one bin and adds another, but only once" {
     expect items(tab) == [`1/4" washers`, "Hex nuts", "Ball bearings", "Rivets"]
     expect tab.texts(css(".crew .method"))[1..]
       == ["Trust sealed packs", "Count every piece", "Tie: count every piece or trust sealed packs"]
-    expect totals_on(tab) == ["58.3", "$20.646", "36", "408.43"]
+    expect totals_on(tab) == ["58.3", "$20.65", "36", "408.43"]
   }
 }
 

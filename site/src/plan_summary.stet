@@ -22,9 +22,9 @@ pub view PlanSummary() {
     <Total title="Total minutes" figure={@totals.minutes.text().with_commas()}>
       <small class="duration">{wording.duration(@totals.minutes)}</small>
     </Total>
-    <Total title="Money at risk" figure="${numbers.total(@totals.money)}"/>
+    <Total title="Money at risk" figure="${numbers.two_decimals(@totals.money)}"/>
     <Total title="Packs opened" figure={@totals.packs.with_commas()}/>
-    <Total title="Total score" figure={numbers.total(@totals.score)}/>
+    <Total title="Total score" figure={numbers.two_decimals(@totals.score)}/>
   </div>
   <div class="fit" role="status">
     if planner.latest.fit is some(fit) {

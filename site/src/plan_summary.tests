@@ -11,8 +11,21 @@ with test_tabs
 
 test "the samples' totals" {
   tab = open_tab("/")
-  expect totals_on(tab) == ["40.9", "$18.141", "16", "286.305"]
+  tab.set_printing(each(false, true))
+  expect totals_on(tab) == ["40.9", "$18.14", "16", "286.31"]
   expect tab.texts(css(".duration")) == ["0 h 40.9 min"]
+}
+
+// Each of these scores 46.00468.
+test "a total is rounded once, and isn't the sum of the rounded sheets" {
+  bin = Bin { name: "Pins", quantity: 286, unit_value: 3.638, pack_size: 25, sealed_percent: 50 }
+  tab = open_board(board_of(["A-1", "A-2", "A-3"].map(location => Bin { ..bin, location })))
+  for location in ["A-1", "A-2", "A-3"] {
+    tab.click(role(:tab, "{location} Pins"))
+    expect stamped(tab) == [:count] and tab.texts(css(".score"))[0] == "46.00"
+  }
+
+  expect totals_on(tab) == ["19.2", "$6.24", "15", "138.01"]
 }
 
 test "a dozen of the dearest bins add up exactly" {
@@ -40,10 +53,10 @@ test "at 0.65 hours the bearings are weighed, and their sheet keeps its stamp" {
   tab.type("Hours available", "0.65")
   expect orders(tab) == "Trust Weigh Weigh* Trust Tie:"
   expect tab.texts(css(".crew .steps"))[2] == tab.texts(css(".instructions"))[1]
-  expect totals_on(tab) == ["38.2", "$29.766", "2", "305.63"]
+  expect totals_on(tab) == ["38.2", "$29.77", "2", "305.63"]
   expect tab.texts(css(".margin, .changes")) == [
     "0.8 minutes to spare",
-    "1 row differs from its stamp, with $11.625 more at risk than with no limit.",
+    "1 row differs from its stamp, with $11.63 more at risk than with no limit.",
   ]
   expect stamped(tab) == [:count] and tab.texts(css(".score, .outcome, .mark, .band")) == sheet
   expect tab.texts(css(".instead"))
@@ -55,12 +68,19 @@ test "at 0.65 hours the bearings are weighed, and their sheet keeps its stamp" {
   expect not tab.is_visible(css(".instead")) and not tab.is_visible(css(".short"))
 }
 
+test "at 1 hour every bin keeps its stamp" {
+  tab = open_tab("/")
+  tab.type("Hours available", "1")
+  expect tab.texts(css(".margin, .changes"))
+    == ["19.1 minutes to spare", "Every bin keeps its stamp."]
+}
+
 test "at 0.5 hours nothing fits, until the limit is rubbed out" {
   tab = open_tab("/")
   tab.type("Hours available", "0.5")
   expect tab.texts(css(".short")) == ["2.1 minutes short"]
   expect orders(tab) == "Trust Trust* Trust* Trust Tie:"
-  expect totals_on(tab) == ["32.1", "$61.164", "0", "434.22"]
+  expect totals_on(tab) == ["32.1", "$61.16", "0", "434.22"]
 
   tab.type("Hours available", "")
   expect orders(tab) == "Trust Weigh Count Trust Tie:" and not tab.is_visible(css(".margin"))
@@ -88,7 +108,7 @@ test "the aisle's plan as the hours shrink, and after a reload" {
   for (hours, methods, figures) in [
     ("", "Count Weigh Count", "61.6 $22.71 37 433.95"),
     ("1", "Count Trust* Count", "57.5 $27.42 36 439.10"),
-    ("0.95", "Count Trust* Weigh*", "54.8 $39.045 22 458.425"),
+    ("0.95", "Count Trust* Weigh*", "54.8 $39.05 22 458.43"),
     ("0.9", "Weigh* Weigh Count", "28.3 $65.46 17 474.50"),
   ] {
     tab.type("Hours available", hours)
@@ -113,7 +133,7 @@ test "of two like bins the first on the walk keeps its stamp, however the list i
     tab.click(role(:button, column))
     is_reversed = tab.texts(css(".crew .location")) == ["C-10", "C-2"]
     expect orders(tab) == if is_reversed { "Weigh* Count" } else { "Count Weigh*" }
-    expect totals_on(tab) == ["17.1", "$20.625", "16", "203.525"]
+    expect totals_on(tab) == ["17.1", "$20.63", "16", "203.53"]
   }
 }
 
@@ -122,7 +142,7 @@ test "the hours bind even when minutes have no weight" {
   expect totals_on(tab)[0] == "435.6"
   tab.type("Hours available", "2")
   expect orders(tab) == "Weigh* Count Count Trust* Tie:"
-  expect totals_on(tab) == ["107.2", "$10.632", "36", "53.16"]
+  expect totals_on(tab) == ["107.2", "$10.63", "36", "53.16"]
 }
 
 // Weighing takes 9.2 minutes and risks 19.05 pieces. Trusting now takes 25.0, and risks 42.6.
@@ -132,7 +152,7 @@ test "a limit can lower the money at risk" {
   board.assumptions = Assumptions { seconds_to_tally_pack: 60 }
   board.hours = 0.2
   expect open_board(board).texts(css(".changes"))
-    == ["1 row differs from its stamp, with $0.942 less at risk than with no limit."]
+    == ["1 row differs from its stamp, with $0.94 less at risk than with no limit."]
 }
 
 test "a row that leaves out the slow part of a tie is marked" {
@@ -177,5 +197,5 @@ test "under any limit, the totals are the sums of the planned columns on the bin
     expect tab.is_visible(css(".instead")) == (named != stamped(tab))
   }
 
-  expect figures_in(totals_on(tab).join(" ")) == sums
+  expect figures_in(totals_on(tab).join(" ")) == sums.map(sum => to_hundredth(sum))
 }

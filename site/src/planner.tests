@@ -11,7 +11,7 @@ fn shows_plan_for(tab: BrowserTab, hours: Hours) -> Bool {
   var aisle = long_aisle(size)
   aisle.hours = hours
   expected = Plan(aisle)
-  totals_on(tab).last() == numbers.total(expected.totals.score)
+  totals_on(tab).last() == numbers.two_decimals(expected.totals.score)
     and tab.texts(css(".crew .method")) == expected.jobs.map(job => job.method)
     and not tab.is_visible("Updating the plan…")
 }

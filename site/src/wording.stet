@@ -85,7 +85,10 @@ pub fn margin(fit: Fit) -> Text {
 }
 
 pub fn changes(fit: Fit) -> Text {
+  if fit.rows_changed == 0 { return "Every bin keeps its stamp." }
+
   rows = fit.rows_changed.with_noun("row differs from its stamp", "rows differ from their stamps")
   direction = if fit.extra_money < 0 { "less" } else { "more" }
-  "{rows}, with ${numbers.total(fit.extra_money.abs())} {direction} at risk than with no limit."
+  amount = numbers.two_decimals(fit.extra_money.abs())
+  "{rows}, with ${amount} {direction} at risk than with no limit."
 }

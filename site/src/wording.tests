@@ -18,3 +18,15 @@ test "the crew's orders give all of the work" (bin: Bin, rates: Assumptions, met
 
 expect [duration(59.9), duration(60), duration(61.6)]
   == ["0 h 59.9 min", "1 h 0.0 min", "1 h 1.6 min"]
+
+test "a change is rounded by its size, and keeps its direction" {
+  for (extra_money, words) in [
+    (11_625_000, "$11.63 more"),
+    (-11_625_000, "$11.63 less"),
+    (4999, "$0.00 more"),
+    (-4999, "$0.00 less"),
+  ] {
+    expect changes(Fit { spare: 0, rows_changed: 2, extra_money })
+      == "2 rows differ from their stamps, with {words} at risk than with no limit."
+  }
+}
