@@ -48,12 +48,29 @@ test "every field shows its longest number in full, at any width" {
   tab = open_board(board_with(bin, Weights {}, rates))
 
   // These include the narrowest window for each layout.
-  for width in [320, 390, 801, 1025, 1280] {
+  for width in [320, 390, 801, 1025, 1200, 1280, 1366] {
     tab.resize(width, 800)
     for selector in ["html", "label", ".entry", ".entry input"] {
       expect not tab.overflows_horizontally(css(selector))
     }
   }
+}
+
+test "a laptop shows a name of 30 characters in full, and the page still fits a phone" {
+  set_time_limit(120s)
+  tab = open_tab("/")
+  tab.resize(1366, 768)
+  tab.type(css(".boxes label:first-child input"), "A-12-03B")
+  tab.type("Item", "W".repeat(40))
+  expect tab.overflows_horizontally(css("#item"))
+
+  for name in ["W".repeat(30), "M10 x 120 socket screws, A2-70"] {
+    tab.type("Item", name)
+    expect not tab.overflows_horizontally(css(".boxes, .boxes label, .boxes input"))
+  }
+
+  tab.resize(320, 800)
+  expect not tab.overflows_horizontally(css("html"))
 }
 
 test "the bars are drawn to one scale" {

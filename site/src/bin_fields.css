@@ -22,6 +22,13 @@ label + label { border-left: var(--thin-rule) }
   .full-name, .full-location { display: none }
 }
 
+/* Once the board is at its full width, the Item box holds 30 characters. Smaller type keeps the boxes
+   to one row, since a second would push the stamp off a laptop's screen. */
+@media screen and (min-width: 75rem) {
+  .boxes { grid-template-columns: 12% 33.5% 1.2fr 1.1fr 1.05fr 0.85fr }
+  label { font-size: 1.125rem }
+}
+
 @media screen and (max-width: 64rem) {
   .boxes { grid-template-columns: 0.8fr 1.15fr 1.1fr 1.05fr 1.05fr 0.9fr }
   label { padding-inline: 0.5rem }
