@@ -36,3 +36,79 @@ test "a swipe up from a weight's scale only scrolls, and a tap there sets the we
   tab.finger_up()
   expect weights_on(tab) == ["4", "0", "2"] and totals_on(tab) == ["32.1", "$61.16", "0", "128.40"]
 }
+
+const sliders: List<Text> = [
+  "Weight of minutes spent",
+  "Weight of money at risk",
+  "Weight of packs opened",
+  "Ruler of unit values",
+]
+
+// What's saved, what's being tried, and where each slider's thumb is.
+fn settings_on(tab: BrowserTab) -> List<Text> {
+  expect tab.count(css("[type=range]")) == sliders.size
+  thumbs = sliders.map(slider => tab.value(slider))
+  thumbs + weights_on(tab) + tab.texts(css(".cursor")) + [tab.stored(:unsent, "board") else ""]
+}
+
+type Share = Int where 5 <= it <= 95
+
+// At 100 either way, a swipe is as far across as it's up.
+type Slant = Int where -100 <= it <= 100
+
+test "a swipe that scrolls changes nothing at any moment, wherever on a slider it starts" (
+  start: Share,
+  slant: Slant,
+  is_trying: Bool,
+) {
+  set_time_limit(120s)
+  tab = open_touch_screen(768, 700)
+  if is_trying { tab.click("Try $2.431") }
+  before = settings_on(tab)
+  for slider in sliders {
+    x = (tab.bounding_box(slider).width * F64(start) / 100.0).round()
+    for rise in [160.0, -160.0] {
+      tab.finger_down(slider, x, 12.0)
+      expect settings_on(tab) == before
+      top = scrolled_by(tab)
+      tab.finger_move(slider, x + 1.6 * F64(slant), 12.0 - rise)
+      expect scrolled_by(tab) != top and settings_on(tab) == before
+      tab.finger_up()
+      expect settings_on(tab) == before
+    }
+  }
+}
+
+test "a sideways drag moves a weight as it goes, and the arrow keys still work after a swipe" {
+  set_time_limit(120s)
+  tab = open_touch_screen(768, 1024)
+  scale = "Weight of packs opened"
+  width = tab.bounding_box(scale).width
+  tab.finger_down(scale, 0.2 * width, 12.0)
+  tab.finger_move(scale, 0.7 * width, 30.0)
+  expect weights_on(tab) == ["4", "5", "7"]
+  tab.finger_move(scale, 0.9 * width, -100.0)
+  tab.finger_up()
+  expect weights_on(tab) == ["4", "5", "9"]
+
+  tab.finger_down(scale, 9.0, 12.0)
+  tab.finger_move(scale, 9.0, -100.0)
+  tab.finger_up()
+  tab.press_in(scale, "left")
+  expect weights_on(tab) == ["4", "5", "8"]
+}
+
+test "a tap or a sideways drag on the ruler tries the value under the finger" {
+  set_time_limit(120s)
+  tab = open_touch_screen(768, 1024)
+  decade = tab.bounding_box(css(".wood")).width / 7.0
+  tab.finger_down(css(".wood"), 3.0 * decade + 1.0, 20.0)
+  tab.finger_up()
+  expect tab.texts(css(".cursor")) == ["Trying $1.00"]
+
+  tab.finger_down(css(".wood"), 4.0 * decade, 20.0)
+  tab.finger_move(css(".wood"), 5.0 * decade + 1.0, 20.0)
+  expect tab.texts(css(".cursor")) == ["Trying $100.00"]
+  tab.finger_up()
+  expect tab.texts(css(".cursor")) == ["Trying $100.00"]
+}
