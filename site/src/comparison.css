@@ -40,7 +40,7 @@ tfoot :is(th, td) { border-top: 4px double var(--ink); vertical-align: top }
 .weight b { font-size: 1.25rem; line-height: 1 }
 
 /* The slider is a printed scale, with a tick under each place where its thumb can stop. */
-.weight input {
+.slider {
   grid-column: 1 / -1;
   width: 100%;
   height: 1.5rem;
@@ -52,7 +52,7 @@ tfoot :is(th, td) { border-top: 4px double var(--ink); vertical-align: top }
   cursor: pointer;
 }
 
-.weight input::-webkit-slider-thumb {
+.slider::-webkit-slider-thumb {
   width: 18px;
   height: 18px;
   border: 5px solid var(--pen);
@@ -62,7 +62,7 @@ tfoot :is(th, td) { border-top: 4px double var(--ink); vertical-align: top }
   box-shadow: none;
 }
 
-.weight input::-moz-range-thumb {
+.slider::-moz-range-thumb {
   width: 8px;
   height: 8px;
   border: 5px solid var(--pen);

@@ -4,6 +4,7 @@ import ./numbers
 import ./scores { Criterion, Figure }
 import ./planner
 import ./shown
+import ./slider { Slider }
 import ./state
 import ./wording
 
@@ -80,13 +81,13 @@ view WeightSlider(criterion: Criterion) {
   <label class="weight">
     <span class="printed">{criterion.title}</span>
     <small><b class="typed">"{@weight}"</b> " per {criterion.unit}"</small>
-    <input
-      type="range"
+    <Slider
+      class="slider"
       min="0"
       max="10"
       aria-label="Weight of {criterion.title.lower_ascii()}"
-      value={@weight}
-      on.input={state.set_weight(criterion, value)}
+      position={@weight}
+      on.slide={state.set_weight(criterion, value)}
     />
   </label>
 }

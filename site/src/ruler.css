@@ -98,7 +98,7 @@
 .no-marks { position: absolute; top: 1.6rem; width: 100%; text-align: center }
 
 /* The slider can't be seen. It overhangs by half its thumb, so that it lines up with the scale. */
-input {
+.slider {
   position: absolute;
   z-index: 3;
   top: 0;
@@ -113,8 +113,8 @@ input {
   touch-action: pan-y;
 }
 
-input::-webkit-slider-thumb { width: 40px; height: 6.5rem; appearance: none }
-input::-moz-range-thumb { width: 40px; height: 6.5rem; border: 0 }
+.slider::-webkit-slider-thumb { width: 40px; height: 6.5rem; appearance: none }
+.slider::-moz-range-thumb { width: 40px; height: 6.5rem; border: 0 }
 
 .cursor {
   position: absolute;
@@ -141,7 +141,7 @@ input::-moz-range-thumb { width: 40px; height: 6.5rem; border: 0 }
 .cursor .near-start { translate: -15% }
 .cursor .near-end { translate: -85% }
 
-input:focus-visible + .cursor { outline: 2px solid var(--pen); outline-offset: 2px }
+.slider:focus-visible + .cursor { outline: 2px solid var(--pen); outline-offset: 2px }
 
 @media screen and (max-width: 50rem) {
   .trial { justify-content: start }

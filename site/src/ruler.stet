@@ -2,19 +2,21 @@
 import ./bin { UnitValue }
 import ./numbers
 import ./scale { Stretch }
+import ./slider { Slider }
 import ./state
 import ./wording
 
-const steps_per_percent = 14.0
+const last_step = 1400
+const steps_per_percent = F64(last_step) / 100.0
 
 live stretches = scale.lay_out(state.bands)
 live cursor = scale.position(state.bin.unit_value)
 
-fn slide_to(step: F64) {
-  state.try_value(scale.value_under(step / steps_per_percent, @stretches))
+fn slide_to(step: Int) {
+  state.try_value(scale.value_under(F64(step) / steps_per_percent, @stretches))
 }
 
-fn step_at(percent: F64) -> F64 { (percent * steps_per_percent).round() }
+fn step_at(percent: F64) -> Int { (percent * steps_per_percent).round().to_int_clamped(0, last_step) }
 
 pub view Ruler() {
   <Heading/>
@@ -28,7 +30,7 @@ pub view Ruler() {
     >
       <Ticks/>
       for i, stretch in @stretches key i { <Band stretch={stretch}/> }
-      <Slider/>
+      <ValueSlider/>
       <div class="cursor" style.left="{@cursor}%">
         <span class="typed" class.near-start={@cursor < 15.0} class.near-end={@cursor > 80.0}>
           if state.is_trying { "Trying " } else { "This bin " }
@@ -103,16 +105,16 @@ view Band(stretch: Stretch) {
 }
 
 // The keys are handled here because, at the cheap end, many of the slider's steps are one value.
-view Slider() {
-  <input
+view ValueSlider() {
+  <Slider
     id="ruler"
-    type="range"
+    class="slider"
     min="0"
-    max={100.0 * steps_per_percent}
+    max={last_step}
     aria-label="Ruler of unit values"
     aria-valuetext={numbers.price(state.bin.unit_value)}
-    value={step_at(@cursor)}
-    on.input={slide_to(value)}
+    position={step_at(@cursor)}
+    on.slide={slide_to(value)}
     on.keydown={
       next = match event.key {
         "ArrowRight" | "ArrowUp" => scale.stop_above(state.bin.unit_value, state.bands)

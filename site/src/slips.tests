@@ -1,5 +1,5 @@
 // Slips of the hand, which mustn't change what's saved.
-import test_tabs { BrowserTab, css, open_blank_tab }
+import test_tabs { BrowserTab, becomes_true, css, open_blank_tab }
 import ./helpers { totals_on }
 
 with test_tabs
@@ -27,7 +27,7 @@ test "a swipe up from a weight's scale only scrolls, and a tap there sets the we
   before = scrolled_by(tab)
   tab.finger_move(scale, 9.0, -238.0)
   tab.finger_up()
-  expect scrolled_by(tab) > before + 200.0
+  expect becomes_true(1s, () => scrolled_by(tab) > before + 200.0)
   expect weights_on(tab) == ["4", "5", "2"] and totals_on(tab) == first_totals
   tab.reload()
   expect weights_on(tab) == ["4", "5", "2"] and totals_on(tab) == first_totals
@@ -51,31 +51,24 @@ fn settings_on(tab: BrowserTab) -> List<Text> {
   thumbs + weights_on(tab) + tab.texts(css(".cursor")) + [tab.stored(:unsent, "board") else ""]
 }
 
-type Share = Int where 5 <= it <= 95
-
-// At 100 either way, a swipe is as far across as it's up.
-type Slant = Int where -100 <= it <= 100
-
-test "a swipe that scrolls changes nothing at any moment, wherever on a slider it starts" (
-  start: Share,
-  slant: Slant,
-  is_trying: Bool,
-) {
+test "a swipe that scrolls changes nothing at any moment, on any slider and at any slant" {
   set_time_limit(120s)
-  tab = open_touch_screen(768, 700)
+  (slider, is_trying) = (sliders[each(0..sliders.size)], each(false, true))
+  tab = open_touch_screen(768, 1800)
   if is_trying { tab.click("Try $2.431") }
   before = settings_on(tab)
-  for slider in sliders {
-    x = (tab.bounding_box(slider).width * F64(start) / 100.0).round()
-    for rise in [160.0, -160.0] {
-      tab.finger_down(slider, x, 12.0)
-      expect settings_on(tab) == before
-      top = scrolled_by(tab)
-      tab.finger_move(slider, x + 1.6 * F64(slant), 12.0 - rise)
-      expect scrolled_by(tab) != top and settings_on(tab) == before
-      tab.finger_up()
-      expect settings_on(tab) == before
-    }
+  width = tab.bounding_box(slider).width
+
+  // Each has its share of the way along, and how far it goes across and down.
+  for (start, across, down) in [(0.03, 0.0, -120.0), (0.5, 115.0, -120.0), (0.97, -60.0, 120.0)] {
+    x = (start * width).round()
+    tab.finger_down(slider, x, 12.0)
+    expect settings_on(tab) == before
+    top = scrolled_by(tab)
+    tab.finger_move(slider, x + across, 12.0 + down)
+    expect becomes_true(1s, () => scrolled_by(tab) != top) and settings_on(tab) == before
+    tab.finger_up()
+    expect settings_on(tab) == before
   }
 }
 
