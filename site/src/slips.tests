@@ -1,5 +1,5 @@
 // Slips of the hand, which mustn't change what's saved.
-import test_tabs { BrowserTab, becomes_true, css, open_blank_tab }
+import test_tabs { BrowserTab, becomes_true, css, open_blank_tab, open_tab, role }
 import ./helpers { totals_on }
 
 with test_tabs
@@ -104,4 +104,32 @@ test "a tap or a sideways drag on the ruler tries the value under the finger" {
   expect tab.texts(css(".cursor")) == ["Trying $100.00"]
   tab.finger_up()
   expect tab.texts(css(".cursor")) == ["Trying $100.00"]
+}
+
+test "a double click on the crew list opens that bin, and changes no weight" {
+  set_time_limit(120s)
+  name = each("Flange nuts", "M6 washers")
+  tab = open_tab("/")
+  tab.resize(1366, 768)
+  tab.scroll_by(css("h1"), 0.0, 10_000.0)
+  tab.double_click(role(:button, name))
+  expect tab.value("Item") == name
+  expect weights_on(tab) == ["4", "5", "2"] and totals_on(tab) == first_totals
+}
+
+test "a double click on a button of the paste dialog does what one click does" {
+  set_time_limit(120s)
+  (button, notices) = each(
+    ("Add and update", "Added 0 bins, updated 1 and removed 0. Undo ×"),
+    ("Replace all bins", "Added 1 bin, updated 0 and removed 5. Undo ×"),
+    ("Cancel", ""),
+  )
+
+  tab = open_tab("/")
+  tab.resize(768, 1024)
+  tab.click("Paste a stock list")
+  tab.type("Stock list", "\tM6 washers\t2400\t0.04\t100\t90")
+  tab.double_click(button)
+  expect tab.texts(css(".toast")).join(" ") == notices and tab.count(role(:dialog)) == 0
+  expect weights_on(tab) == ["4", "5", "2"]
 }
