@@ -60,6 +60,9 @@ class Browser:
             assert time.monotonic() < deadline, f"{expression} is {found!r}, and not {expected!r}"
             time.sleep(0.02)
 
+    def next_frame(self):
+        self.evaluate("new Promise(done => requestAnimationFrame(() => setTimeout(done)))")
+
     def type(self, selector, text):
         self.evaluate(f"field = document.querySelector({selector!r}); field.focus(); field.select()")
         self.call("Input.insertText", text=text)

@@ -10,7 +10,6 @@ from chromium import Browser, serve_site
 HOURS = "[aria-label='Hours available']"
 IS_OUTDATED = "!!document.querySelector('.outdated')"
 TOTALS = "[...document.querySelectorAll('.total')].map(it => it.textContent).join(' ')"
-NEXT_FRAME = "new Promise(done => requestAnimationFrame(() => setTimeout(done)))"
 
 # These are dear and all sealed, so every method is worth trying and most of the time is spare.
 STOCK = "\n".join(
@@ -21,7 +20,7 @@ STOCK = "\n".join(
 def click(browser, label):
     buttons = "[...document.querySelectorAll('button')]"
     browser.evaluate(f"{buttons}.find(it => it.textContent == {label!r}).click()")
-    browser.evaluate(NEXT_FRAME)
+    browser.next_frame()
 
 
 def minutes_in(totals):
@@ -46,10 +45,10 @@ with tempfile.TemporaryDirectory(ignore_cleanup_errors=True) as profile, Browser
     ]:
         start = time.monotonic()
         browser.type(selector, text)
-        browser.evaluate(NEXT_FRAME)
+        browser.next_frame()
         drawn = time.monotonic() - start
         browser.expect(IS_OUTDATED, False)
-        browser.evaluate(NEXT_FRAME)
+        browser.next_frame()
         print(f"{selector}: drawn in {drawn:.2f} s, planned in {time.monotonic() - start:.2f} s")
 
     assert 11_990 < minutes_in(browser.evaluate(TOTALS)) <= 12_000
