@@ -8,7 +8,8 @@ import time
 
 from chromium import Browser, serve_site
 
-CONTROLS = "[...document.querySelectorAll('button, input, label > :first-child, [role=tab]')]"
+KINDS = "button, input, select, label > :first-child, [role=tab]"
+CONTROLS = f"[...document.querySelectorAll({KINDS!r})].filter(it => it.checkVisibility())"
 
 # All that a press could change: what's saved, what's shown, the focus and the selection.
 STATE = f"""JSON.stringify([
@@ -20,6 +21,7 @@ COVER = """(control => {
   control.scrollIntoView({block: 'center'})
   const box = control.getBoundingClientRect(), lid = document.createElement('button')
   lid.style = 'position: fixed; inset: 0; width: 100%; height: 100%; z-index: 99'
+  lid.dataset.allowDoublePress = ''  // Stet's own guard would take the next turn for a double tap.
   lid.onclick = () => lid.remove()
   document.body.append(lid)
   return JSON.stringify([box.x + 12, box.y + box.height / 2, control.outerHTML])
@@ -78,10 +80,13 @@ for is_finger in [False, True]:
         for at in range(total):
             hand.double_press(f"{CONTROLS}[{at}]")
 
-        # A separate press in the same place works as usual.
-        x, y = hand.double_press("document.querySelector('.weight input')")
-        hand.press(x, y, after=0.6 if is_finger else 0.1, count=1)
-        browser.expect("document.querySelector('.weight b').textContent", "0")
-        x, y = hand.double_press("document.querySelectorAll('[role=tab]')[1]")
-        hand.press(x, y, after=0.6 if is_finger else 0.1, count=1)
-        browser.expect("window.item.value", "Flange nuts")
+        # A separate press in the same place works as usual. A finger has only time to tell it by.
+        pause = 0.6 if is_finger else 0
+        for control, shown, expected in [
+            ("document.querySelector('.weight input')", "document.querySelector('.weight b').textContent", "0"),
+            ("document.querySelectorAll('[role=tab]')[1]", "window.item.value", "Flange nuts"),
+        ]:
+            x, y = hand.double_press(control)
+            time.sleep(pause)
+            hand.press(x, y, after=pause, count=1)
+            browser.expect(shown, expected)

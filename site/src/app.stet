@@ -10,6 +10,7 @@ import ./comparison { Comparison }
 import ./crew_list { CrewList }
 import ./paste_dialog { PasteButton }
 import ./ruler { Ruler }
+import ./slips
 import ./state
 
 // The search adds up 64-bit scores, at which JavaScript is slow.
@@ -19,7 +20,7 @@ const config = site.Config { wasm: ["site/src/knapsack"] }
 claim never uses Window.print except [crew_list.print_sheets]
 
 view Page() {
-  <main class="board light">
+  <main class="board light" on.mount={slips.drop_stray_presses()}>
     <div class="clip"></div>
     <div id="count-sheet" class="paper" tabindex="-1">
       <Masthead/>

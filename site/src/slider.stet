@@ -1,6 +1,7 @@
 // A slider that a finger can scroll over. The browser's own moves as soon as it's touched, so here
 // that move is held back until the touch turns out to be a tap or a sideways drag.
 import browser
+import ./slips
 
 // A finger that has moved fewer pixels than this may still be tapping.
 const tap_slack = 10.0
@@ -12,9 +13,10 @@ pub view Slider(position: Int, on.slide: Int, ...input) {
   var held_back: Int? = none
 
   fn land(touch: TouchEvent) {
-    // A touch can't be canceled if the page is already scrolling, as when it's stopping a flick.
     @held_back = none
-    @finger = if touch.cancelable and touch.touches is [only] {
+
+    // A touch can't be canceled if the page is already scrolling, as when it's stopping a flick.
+    @finger = if touch.cancelable and not slips.is_stray and touch.touches is [only] {
       :undecided(only.client_x, only.client_y)
     } else {
       :ignored

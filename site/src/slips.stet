@@ -1,0 +1,55 @@
+// Stops slips of the hand anywhere on the page, before a control hears of them.
+import browser
+
+// A tap on a slider makes no click, so the browser's count of clicks can't be used for a finger.
+const double_tap_ms = 500.0
+const double_tap_pixels = 30.0
+
+data Tap { x: F64, y: F64, time_stamp: F64 }
+
+var last_tap: Tap? = none
+var first_pressed: Element? = none
+
+// Whether the latest press is the rest of a double click or tap that began on something else.
+pub var is_stray = false
+
+// Stet drops such a press's click, but by then it has moved a slider or taken the cursor.
+pub fn drop_stray_presses() {
+  document.on_mousedown(event => begin_press(event, is_repeat: event.detail > 1), capture: true)
+  document.on_pointerdown(event => {
+    if event.pointer_type != "mouse" { begin_press(event, is_repeat: follows_tap(event)) }
+  }, capture: true)
+
+  document.on_pointerup(event => {
+    if event.pointer_type != "mouse" and not @is_stray {
+      @last_tap = Tap { x: event.client_x, y: event.client_y, time_stamp: event.time_stamp }
+    }
+  }, capture: true)
+
+  document.on_mousedown(event => drop_if_stray(event), capture: true)
+  document.on_click(event => drop_if_stray(event), capture: true)
+
+  // This stops a tap from becoming a click.
+  document.on_touchend(event => if @is_stray and event.cancelable { event.prevent_default() })
+}
+
+fn follows_tap(event: browser.PointerEvent) -> Bool {
+  tap = @last_tap else return false
+  event.time_stamp - tap.time_stamp < double_tap_ms
+    and max((event.client_x - tap.x).abs(), (event.client_y - tap.y).abs()) < double_tap_pixels
+}
+
+fn begin_press(event: Event, is_repeat: Bool = false) {
+  target = event.target_element else return
+  control = target.closest("button, input, label, [role=tab]") else target
+  if not is_repeat { @first_pressed = control }
+  @is_stray = @first_pressed != control
+}
+
+// A click from the keyboard has no count, and is never stray.
+fn drop_if_stray(event: MouseEvent) {
+  if @is_stray and event.detail > 1 {
+    event.prevent_default()
+    event.stop_propagation()
+  }
+}
