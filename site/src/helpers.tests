@@ -42,6 +42,13 @@ pub fn stamped(tab: BrowserTab) -> List<Method> {
 // The crew list's minutes, money at risk, packs opened and score.
 pub fn totals_on(tab: BrowserTab) -> List<Text> { tab.texts(css(".total")) }
 
+// A `|` in the text stands for a tab.
+pub fn paste_in(tab: BrowserTab, text: Str, button: Str) {
+  tab.click("Paste a stock list")
+  tab.type("Stock list", text.replace("|", "\t"))
+  tab.click(button)
+}
+
 // A board with just these bins.
 pub fn board_of(bins: [Bin]) -> Board {
   var board = Board()

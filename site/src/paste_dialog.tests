@@ -1,5 +1,5 @@
 import test_tabs { BrowserTab, css, open_tab, role }
-import ./helpers { totals_on }
+import ./helpers { paste_in, totals_on }
 import ./samples
 
 with test_tabs
@@ -10,12 +10,6 @@ const aisle = """
   a-2|1/4" washers|2,400|3|100|90
   A-9|Hex nuts|2400|.20|100|90
   """
-
-fn paste_in(tab: BrowserTab, text: Str, button: Str) {
-  tab.click("Paste a stock list")
-  tab.type("Stock list", text.replace("|", "\t"))
-  tab.click(button)
-}
 
 fn items(tab: BrowserTab) -> List<Text> { tab.texts(css(".crew .item")) }
 

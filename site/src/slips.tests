@@ -1,6 +1,6 @@
 // Slips of the hand, which mustn't change what's saved.
 import test_tabs { BrowserTab, becomes_true, css, open_blank_tab, open_tab, role }
-import ./helpers { totals_on }
+import ./helpers { paste_in, totals_on }
 
 with test_tabs
 
@@ -132,4 +132,40 @@ test "a double click on a button of the paste dialog does what one click does" {
   tab.double_click(button)
   expect tab.texts(css(".toast")).join(" ") == notices and tab.count(role(:dialog)) == 0
   expect weights_on(tab) == ["4", "5", "2"]
+}
+
+// Only Chromium can undo typing, and setting its reduced motion keeps a test there.
+fn open_laptop() -> BrowserTab {
+  tab = open_tab("/")
+  tab.set_reduced_motion(true)
+  tab.resize(1366, 768)
+  tab
+}
+
+fn retype(tab: BrowserTab, box: Str, keys: [Str]) {
+  tab.press_in(box, "ctrl+a")
+  for key in keys { tab.press(key) }
+}
+
+test "Ctrl+Z after a paste changes nothing, and still undoes typing in the box with the cursor" {
+  set_time_limit(120s)
+  tab = open_laptop()
+  retype(tab, "Time to set up the scale", ["1", "2", "0", "enter"])
+  paste_in(tab, "|M6 washers|24000|0.04|100|90", "Add and update")
+  for is_in_a_box in [false, true] {
+    if is_in_a_box { tab.click(role(:field, "Pack size")) }
+    for _ in 0..3 {
+      tab.press("ctrl+z")
+      expect tab.value("Time to set up the scale") == "120"
+      expect tab.value("Rough quantity") == "24,000"
+      expect totals_on(tab) == ["67.7", "$24.11", "17", "425.36"]
+    }
+  }
+
+  retype(tab, "Pack size", ["5"])
+  expect tab.value("Pack size") == "5"
+  tab.press("ctrl+z")
+  expect tab.value("Pack size") == "100" and totals_on(tab) == ["67.7", "$24.11", "17", "425.36"]
+  tab.press("ctrl+shift+z")
+  expect tab.value("Pack size") == "5"
 }
