@@ -169,3 +169,42 @@ test "Ctrl+Z after a paste changes nothing, and still undoes typing in the box w
   tab.press("ctrl+shift+z")
   expect tab.value("Pack size") == "5"
 }
+
+// There's one of each kind, from each part of the page.
+const boxes: List<Text> = [
+  "Find a bin",
+  "Location",
+  "Item",
+  "Unit value",
+  "Time to count a piece",
+  "Hours available",
+]
+
+fn entries_on(tab: BrowserTab) -> List<Text> { boxes.map(box => tab.value(role(:field, box))) }
+
+test "the keys for undo and redo change only the box with the cursor, wherever that is" {
+  set_time_limit(120s)
+  tab = open_laptop()
+  for box in boxes { retype(tab, role(:field, box), ["1", "2"]) }
+
+  // The latest typing comes first, so that the browser has something to undo in each box, and then
+  // something to redo.
+  for (order, keys) in [
+    (boxes.reversed(), ["ctrl+z", "ctrl+z", "ctrl+z"]),
+    (boxes, ["ctrl+shift+z", "ctrl+y", "ctrl+y"]),
+  ] {
+    for box in order {
+      var expected = entries_on(tab)
+      for elsewhere in ["New bin", "Weight of packs opened", css("#count-sheet"), "Pack size"] {
+        tab.press_in(elsewhere, keys[0])
+        expect entries_on(tab) == expected
+      }
+
+      for key in keys { tab.press_in(role(:field, box), key) }
+      expected[boxes.find(box) else panic("it's one of them")] = tab.value(role(:field, box))
+      expect entries_on(tab) == expected
+    }
+
+    expect (entries_on(tab) == ["", "", "M6 washers", "0.04", "0.8", ""]) == (keys[0] == "ctrl+z")
+  }
+}
