@@ -20,7 +20,7 @@ const config = site.Config { wasm: ["site/src/knapsack"] }
 claim never uses Window.print except [crew_list.print_sheets]
 
 view Page() {
-  <main class="board light" on.mount={slips.drop_stray_presses()}>
+  <main class="board light" on.mount={slips.listen()}>
     <div class="clip"></div>
     <div id="count-sheet" class="paper" tabindex="-1">
       <Masthead/>

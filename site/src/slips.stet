@@ -13,8 +13,23 @@ var first_pressed: Element? = none
 // Whether the latest press is the rest of a double click or tap that began on something else.
 pub var is_stray = false
 
+pub fn listen() {
+  drop_stray_presses()
+  keep_undo_in_its_box()
+}
+
+// Chromium keeps one list of typing for the whole page, and would undo the latest wherever it was.
+fn keep_undo_in_its_box() {
+  document.on_beforeinput(event => {
+    is_undo_or_redo = event.input_type is "historyUndo" | "historyRedo"
+    if is_undo_or_redo and event.target_element != document.active_element {
+      event.prevent_default()
+    }
+  })
+}
+
 // Stet drops such a press's click, but by then it has moved a slider or taken the cursor.
-pub fn drop_stray_presses() {
+fn drop_stray_presses() {
   document.on_mousedown(event => begin_press(event, is_repeat: event.detail > 1), capture: true)
   document.on_pointerdown(event => {
     if event.pointer_type != "mouse" { begin_press(event, is_repeat: follows_tap(event)) }

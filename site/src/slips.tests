@@ -175,7 +175,7 @@ const boxes: List<Text> = [
   "Find a bin",
   "Location",
   "Item",
-  "Unit value",
+  "Rough quantity",
   "Time to count a piece",
   "Hours available",
 ]
@@ -185,13 +185,15 @@ fn entries_on(tab: BrowserTab) -> List<Text> { boxes.map(box => tab.value(role(:
 test "the keys for undo and redo change only the box with the cursor, wherever that is" {
   set_time_limit(120s)
   tab = open_laptop()
+  untyped = entries_on(tab)
   for box in boxes { retype(tab, role(:field, box), ["1", "2"]) }
+  typed = entries_on(tab)
 
   // The latest typing comes first, so that the browser has something to undo in each box, and then
   // something to redo.
-  for (order, keys) in [
-    (boxes.reversed(), ["ctrl+z", "ctrl+z", "ctrl+z"]),
-    (boxes, ["ctrl+shift+z", "ctrl+y", "ctrl+y"]),
+  for (order, keys, outcome) in [
+    (boxes.reversed(), ["ctrl+z", "ctrl+z", "ctrl+z"], untyped),
+    (boxes, ["ctrl+shift+z", "ctrl+y", "ctrl+y"], typed),
   ] {
     for box in order {
       var expected = entries_on(tab)
@@ -205,6 +207,6 @@ test "the keys for undo and redo change only the box with the cursor, wherever t
       expect entries_on(tab) == expected
     }
 
-    expect (entries_on(tab) == ["", "", "M6 washers", "0.04", "0.8", ""]) == (keys[0] == "ctrl+z")
+    expect entries_on(tab) == outcome
   }
 }
