@@ -73,3 +73,35 @@ test "Undo keeps what another tab has changed since" {
   expect items(tab) == ["Ball bearings"] + sample_items() and tab.value("Hours available") == "3"
   expect tab.texts(css(".crew .stock")).first() == "About 190 at $12.50"
 }
+
+fn undo_oldest(tab: BrowserTab) { tab.click(css(".toast:last-child button", text: "Undo")) }
+
+test "undoing the older of two pastes leaves the newer, and undoing both gives back her figure" {
+  tab = open_tab("/")
+  paste_in(tab, "|M6 washers|24000|0.04|100|90", "Add and update")
+  paste_in(tab, "|M6 washers|2500|0.04|100|90", "Add and update")
+  for expected in ["2,500", "2,400"] {
+    undo_oldest(tab)
+    expect tab.value("Rough quantity") == expected
+  }
+}
+
+test "undoing a paste leaves a later removal, whose Undo then gives back her figure" {
+  tab = open_tab("/")
+  paste_in(tab, "|M6 washers|24000|0.04|100|90", "Add and update")
+  tab.click("Remove bin")
+  undo_oldest(tab)
+  expect items(tab) == sample_items()[1..]
+  undo_oldest(tab)
+  expect items(tab) == sample_items() and tab.value("Rough quantity") == "2,400"
+}
+
+test "replacing all the bins twice, and undoing the older first, leaves no extra bins" {
+  list = ["A-1", "A-2", "A-3"].map(place => "{place}|Hex nuts|2400|3|100|90").join("\n")
+  tab = open_tab("/")
+  for _ in 0..2 { paste_in(tab, list, "Replace all bins") }
+  undo_oldest(tab)
+  expect tab.texts(role(:tab)) == ["A-1 Hex nuts", "A-2 Hex nuts", "A-3 Hex nuts"]
+  undo_oldest(tab)
+  expect items(tab) == sample_items() and totals_on(tab) == ["40.9", "$18.14", "16", "286.31"]
+}
