@@ -1,0 +1,107 @@
+// Pastes, removals and their Undos, in any order.
+import ./board { Board, Sheet }
+import ./helpers { board_of }
+import ./pasting { Mode, Paste }
+import ./samples { washers }
+import ./bin { Bin }
+
+// With so few names and figures, steps often meet on one bin, and paste what's already there.
+type Name = nuts | pins
+type Few = Int where 1 <= it <= 3
+data Line { name: Name, quantity: Few, pack_size: Few }
+type Action = paste(Mode, Line, Line?) | remove(u8) | undo(u8)
+
+// A step whose Undo is on offer, with the ids of the bins that it wrote or removed.
+data Offer { done: Paste, is_paste: Bool, replaces_all: Bool, ids: List<Int> }
+
+data Desk { board: Board, offers: List<Offer> = [] }
+
+fn desk_with(names: [Name]) -> Desk {
+  Desk { board: board_of(names.map(name => Bin { ..washers, name: name.name })) }
+}
+
+fn Desk.act(edit self, action: Action) {
+  match action {
+    :paste(mode, first, second) => @paste(mode, first, second)
+    :remove(at) => if @board.sheets.size > 1 { @remove(Int(at) % @board.sheets.size) }
+    :undo(at) => if not @offers.is_empty() { @undo(Int(at) % @offers.size) }
+  }
+}
+
+fn Desk.paste(edit self, mode: Mode, first: Line, second: Line?) {
+  var lines: List<Line> = [first]
+  if second is some(line) and line.name != first.name { lines.push(line) }
+  text = lines.map(it => "\t{it.name.name}\t{it.quantity}\t1\t{it.pack_size}\t0").join("\n")
+  done = pasting.paste(edit @board, text, mode)
+  ids = (done.added + done.removed).map(it => it.id) + done.updated.map(it => it.id)
+  @offers.push(Offer { done, is_paste: true, replaces_all: mode == :replace_all, ids })
+}
+
+fn Desk.remove(edit self, at: Int) {
+  sheet = copy @board.sheets[at]
+  @board.remove(sheet.id)
+  done = Paste { removed: [sheet] }
+  @offers.push(Offer { done, is_paste: false, replaces_all: false, ids: [sheet.id] })
+}
+
+// Each Undo of a paste is checked against the later steps.
+fn Desk.undo(edit self, at: Int) {
+  (offer, before) = (@offers.remove(at), copy @board.sheets)
+  pasting.undo(edit @board, offer.done)
+  if not offer.is_paste { return }
+
+  for later in @offers[at..] {
+    for id in later.ids { expect with_id(@board.sheets, id) == with_id(before, id) }
+    if later.replaces_all {
+      expect @board.sheets.all(it => with_id(before, it.id) is not none)
+    }
+  }
+}
+
+fn with_id(sheets: [Sheet], id: Int) -> Sheet? { sheets.first_where(sheet => sheet.id == id) }
+
+test "no Undo of a paste takes back a later step, and all the Undos give back her bins" (
+  first: Name,
+  others: List<Name>,
+  actions: List<Action>,
+  order: [u8; 8],
+) {
+  var desk = desk_with([first] + others[..min(others.size, 2)])
+  hers = copy desk.board.sheets
+  for action in actions { desk.act(action) }
+  while not desk.offers.is_empty() { desk.act(:undo(order[desk.offers.size % 8])) }
+  expect desk.board.sheets == hers
+}
+
+// Takes up to this many more steps in every way, and undoes what's on offer in every order.
+fn expect_every_way_back(desk: Desk, steps: Int, hers: [Sheet]) {
+  if desk.offers.is_empty() { expect desk.board.sheets == hers }
+  for at in 0..desk.offers.size {
+    var next = copy desk
+    next.undo(at)
+    expect_every_way_back(next, steps, hers)
+  }
+
+  if steps == 0 { return }
+  (nuts, pins) = (
+    Line { name: :nuts, quantity: 1 + steps % 2, pack_size: 1 },
+    Line { name: :pins, quantity: 1, pack_size: 1 },
+  )
+
+  for action in [
+    Action.paste(:add_and_update, nuts, none),
+    :paste(:add_and_update, pins, none),
+    :paste(:replace_all, nuts, pins),
+    :remove(0),
+    :remove(1),
+  ] {
+    var next = copy desk
+    next.act(action)
+    expect_every_way_back(next, steps - 1, hers)
+  }
+}
+
+test "that holds for every order of up to four steps and their Undos" {
+  desk = desk_with([:nuts])
+  expect_every_way_back(desk, 4, desk.board.sheets)
+}
