@@ -7,11 +7,9 @@ import ./state
 action remove_open_sheet() {
   overlap if running
 
-  removed = state.sheet
-  state.remove_open_sheet()
-  if await toasts.show_with_button("Removed {removed.bin.title()}.", "Undo") {
-    state.restore(removed)
-  }
+  news = "Removed {state.sheet.bin.title()}."
+  step = state.remove_open_sheet()
+  if await toasts.show_with_button(news, "Undo") { state.undo(step) } else { state.let_stand(step) }
 }
 
 live labels = Map.of(state.clipboard.sheets, sheet => (sheet.id, sheet.bin.label()))

@@ -1,9 +1,5 @@
-// Pastes, removals and their Undos, in any order.
-import ./board { Board, Sheet }
 import ./helpers { board_of }
-import ./pasting { Mode, Paste }
 import ./samples { washers }
-import ./bin { Bin }
 
 // With so few names and figures, steps often meet on one bin, and paste what's already there.
 type Name = nuts | pins
@@ -12,9 +8,9 @@ data Line { name: Name, quantity: Few, pack_size: Few }
 type Action = paste(Mode, Line, Line?) | remove(u8) | undo(u8)
 
 // A step whose Undo is on offer, with the ids of the bins that it wrote or removed.
-data Offer { done: Paste, is_paste: Bool, replaces_all: Bool, ids: List<Int> }
+data Offer { step: Int, is_paste: Bool, replaces_all: Bool, ids: List<Int> }
 
-data Desk { board: Board, offers: List<Offer> = [] }
+data Desk { board: Board, history: History = History(), offers: List<Offer> = [] }
 
 fn desk_with(names: [Name]) -> Desk {
   Desk { board: board_of(names.map(name => Bin { ..washers, name: name.name })) }
@@ -34,20 +30,21 @@ fn Desk.paste(edit self, mode: Mode, first: Line, second: Line?) {
   text = lines.map(it => "\t{it.name.name}\t{it.quantity}\t1\t{it.pack_size}\t0").join("\n")
   done = pasting.paste(edit @board, text, mode)
   ids = (done.added + done.removed).map(it => it.id) + done.updated.map(it => it.id)
-  @offers.push(Offer { done, is_paste: true, replaces_all: mode == :replace_all, ids })
+  step = @history.add_paste(done, mode)
+  @offers.push(Offer { step, is_paste: true, replaces_all: mode == :replace_all, ids })
 }
 
 fn Desk.remove(edit self, at: Int) {
   sheet = copy @board.sheets[at]
   @board.remove(sheet.id)
-  done = Paste { removed: [sheet] }
-  @offers.push(Offer { done, is_paste: false, replaces_all: false, ids: [sheet.id] })
+  step = @history.add_removal(sheet)
+  @offers.push(Offer { step, is_paste: false, replaces_all: false, ids: [sheet.id] })
 }
 
 // Each Undo of a paste is checked against the later steps.
 fn Desk.undo(edit self, at: Int) {
   (offer, before) = (@offers.remove(at), copy @board.sheets)
-  pasting.undo(edit @board, offer.done)
+  _ = @history.undo(offer.step, edit @board)
   if not offer.is_paste { return }
 
   for later in @offers[at..] {
@@ -70,7 +67,7 @@ test "no Undo of a paste takes back a later step, and all the Undos give back he
   hers = copy desk.board.sheets
   for action in actions { desk.act(action) }
   while not desk.offers.is_empty() { desk.act(:undo(order[desk.offers.size % 8])) }
-  expect desk.board.sheets == hers
+  expect desk.board.sheets == hers and desk.history.steps.is_empty()
 }
 
 // Takes up to this many more steps in every way, and undoes what's on offer in every order.
@@ -104,4 +101,78 @@ fn expect_every_way_back(desk: Desk, steps: Int, hers: [Sheet]) {
 test "that holds for every order of up to four steps and their Undos" {
   desk = desk_with([:nuts])
   expect_every_way_back(desk, 4, desk.board.sheets)
+}
+
+fn Desk.figures(self) -> List<(Text, Int, Int)> {
+  @board.sheets.map(it => (it.bin.name, it.bin.quantity, it.bin.pack_size))
+}
+
+fn Desk.retype_pack_size(edit self, at: Int, pack_size: Few) {
+  sheet = copy @board.sheets[at]
+  @board.set_bin(sheet.id, Bin { ..sheet.bin, pack_size })
+}
+
+const one_nut = Line { name: :nuts, quantity: 1, pack_size: 1 }
+
+test "a figure that's retyped between two pastes, or after them, outlasts both Undos" {
+  is_between = each(false, true)
+  var desk = desk_with([:nuts])
+  desk.paste(:add_and_update, one_nut, none)
+  if is_between { desk.retype_pack_size(0, 3) }
+  desk.paste(:add_and_update, Line { name: :nuts, quantity: 2, pack_size: 2 }, none)
+  if not is_between { desk.retype_pack_size(0, 3) }
+  for at in [each(0, 1), 0] { desk.undo(at) }
+  expect desk.figures() == [("nuts", 2400, 3)]
+}
+
+test "a pasted bin that's edited and then removed comes back as she left it" {
+  var desk = desk_with([:pins])
+  desk.paste(:add_and_update, one_nut, none)
+  desk.retype_pack_size(1, 3)
+  desk.remove(1)
+  for at in [each(0, 1), 0] { desk.undo(at) }
+  expect desk.figures() == [("pins", 2400, 100), ("nuts", 1, 3)]
+}
+
+test "undoing a removal brings the bin back at once, even after the rest were replaced" {
+  var desk = desk_with([:pins, :nuts])
+  desk.remove(0)
+  desk.paste(:replace_all, one_nut, none)
+  desk.undo(0)
+  expect desk.figures() == [("pins", 2400, 100), ("nuts", 1, 1)]
+}
+
+test "a later paste stands once its Undo has gone, and is forgotten with the older one" (
+  mode: Mode,
+) {
+  var desk = desk_with([:nuts])
+  for _ in 0..2 { desk.paste(mode, one_nut, none) }
+  desk.history.let_stand(desk.offers[1].step)
+  desk.undo(0)
+  expect desk.figures() == [("nuts", 1, 1)] and desk.history.steps.is_empty()
+}
+
+type Edit = retype(u8, Few) | add
+
+test "with edits by hand among the steps, any order of Undos ends as newest first does" (
+  steps: List<(Action, Edit?)>,
+  order: [u8; 8],
+) {
+  var desk = desk_with([:nuts, :pins])
+  for (action, by_hand) in steps {
+    desk.act(action)
+    match by_hand {
+      some(:retype(at, size)) => desk.retype_pack_size(Int(at) % desk.board.sheets.size, size)
+      some(:add) => _ = desk.board.add(washers)
+      none => {}
+    }
+  }
+
+  var newest_first = copy desk
+  for at in reverse 0..desk.offers.size {
+    newest_first.undo(at)
+    desk.act(:undo(order[at % 8]))
+  }
+
+  expect desk.board.sheets == newest_first.board.sheets
 }

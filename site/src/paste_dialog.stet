@@ -5,14 +5,18 @@ import widgets/toasts
 import ./pasting { Mode, Paste }
 import ./state
 
-action offer_undo(done: Paste) {
+action offer_undo(done: Paste, step: Int) {
   overlap if running
 
   (added, updated, removed) = (done.added.size, done.updated.size, done.removed.size)
   news = "Added {added.with_noun("bin")}, updated {updated.with_commas()} and removed {removed.with_commas()}."
 
   // A whole aisle takes a while to look over.
-  if await toasts.show_with_button(news, "Undo", duration: 1m) { state.undo_paste(done) }
+  if await toasts.show_with_button(news, "Undo", duration: 1m) {
+    state.undo(step)
+  } else {
+    state.let_stand(step)
+  }
 }
 
 pub view PasteButton() {
@@ -21,13 +25,13 @@ pub view PasteButton() {
   var reasons = List<Text>()
 
   fn paste(mode: Mode) {
-    done = state.paste(@text, mode) catch refusal {
+    (done, step) = state.paste(@text, mode) catch refusal {
       @reasons = refusal.reasons
       return
     }
 
     (@is_open, @text, @reasons) = (false, "", [])
-    offer_undo(done)
+    offer_undo(done, step)
   }
 
   <button class="small" on.click={@is_open = true}>

@@ -1,5 +1,5 @@
-import test_tabs { BrowserTab, css, open_tab, role }
-import ./helpers { paste_in, totals_on }
+import test_tabs { BrowserTab, css, open_tab, role, wait }
+import ./helpers { board_of, open_board, paste_in, totals_on }
 import ./samples
 
 with test_tabs
@@ -104,4 +104,33 @@ test "replacing all the bins twice, and undoing the older first, leaves no extra
   expect tab.texts(role(:tab)) == ["A-1 Hex nuts", "A-2 Hex nuts", "A-3 Hex nuts"]
   undo_oldest(tab)
   expect items(tab) == sample_items() and totals_on(tab) == ["40.9", "$18.14", "16", "286.31"]
+}
+
+test "a pasted bin that was the only one left goes when the removal is undone" {
+  tab = open_board(board_of([samples.washers]))
+  paste_in(tab, "|Pins|500|0.10|50|80", "Add and update")
+  tab.click("Remove bin")
+  for expected in ["Pins", "M6 washers"] {
+    undo_oldest(tab)
+    expect items(tab) == [expected] and tab.value("Item") == expected
+  }
+}
+
+test "a removal whose Undo has run out isn't taken back by a paste's" {
+  tab = open_tab("/")
+  paste_in(tab, "|M6 washers|24000|0.04|100|90", "Add and update")
+  tab.click("Remove bin")
+  wait(20s)
+  tab.click("Undo")
+  expect items(tab) == sample_items()[1..] and tab.count(css(".toast")) == 0
+}
+
+test "a double click on one notice's Undo doesn't press the next one's" {
+  tab = open_tab("/")
+  for size in [1, 2] {
+    paste_in(tab, "|M6 washers|{size}|0.04|100|90", "Add and update")
+  }
+
+  tab.double_click(css(".toast:{each("first", "last")}-child button", text: "Undo"))
+  expect tab.count(css(".toast")) == 1
 }

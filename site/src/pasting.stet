@@ -1,5 +1,4 @@
-// Puts a stock list on the board, and takes it off again.
-import ./assumptions { put_back }
+// Puts a stock list on the board.
 import ./bin { Bin }
 import ./board { Board, Sheet, keeps_the_rest }
 import ./stock_list { identity }
@@ -65,25 +64,4 @@ fn replace_all(edit board: Board, bins: [Bin]) -> Paste {
   removed = board.sheets
   board.replace_all(bins)
   Paste { added: board.sheets, removed }
-}
-
-// Whatever she has changed since the paste is newer, and stays.
-pub fn undo(edit board: Board, done: Paste) {
-  for sheet in done.removed { _ = board.restore(sheet) }
-  for sheet in done.added {
-    if board.sheets.has(sheet) { board.remove(sheet.id) }
-  }
-
-  for update in done.updated {
-    sheet = board.sheets.first_where(it => it.id == update.id) else continue
-    board.set_bin(update.id, update.taken_back_from(sheet.bin))
-  }
-}
-
-fn Update.taken_back_from(self, take bin: Bin) -> Bin {
-  put_back(edit bin.quantity, @after.quantity, @before.quantity)
-  put_back(edit bin.unit_value, @after.unit_value, @before.unit_value)
-  put_back(edit bin.pack_size, @after.pack_size, @before.pack_size)
-  put_back(edit bin.sealed_percent, @after.sealed_percent, @before.sealed_percent)
-  bin
 }

@@ -1,4 +1,11 @@
+import ./history { History }
 import ./samples { washers }
+
+fn undo(edit board: Board, done: Paste, mode: Mode) {
+  var steps = History()
+  step = steps.add_paste(done, mode)
+  _ = steps.undo(step, edit board)
+}
 
 test "only the earliest bin with that location and item is updated, and it keeps its spelling" {
   var board = Board()
@@ -20,7 +27,7 @@ test "Undo straight after a paste gives back the same sheets" (figures: List<Bin
 
   var board = Board()
   done = paste(edit board, text, mode)
-  undo(edit board, done)
+  undo(edit board, done, mode)
   expect board.sheets == Board().sheets
 }
 
@@ -30,7 +37,7 @@ test "Undo keeps each figure that was retyped, and leaves a removed bin removed"
   board.set_bin(0, Bin { ..board.sheets[0].bin, location: "B", pack_size: 3 })
   board.remove(1)
   board.hours = 2
-  undo(edit board, done)
+  undo(edit board, done, :add_and_update)
   expect board.sheets[0].bin == Bin { ..washers, location: "B", pack_size: 3 }
   expect board.sheets[1..] == Board().sheets[2..] and board.hours == 2
 }
@@ -41,6 +48,6 @@ test "Undo keeps a pasted bin that was edited, and a bin that was added" (mode: 
   clips = Bin { ..done.added[1].bin, quantity: 10 }
   board.set_bin(done.added[1].id, clips)
   _ = board.add(washers)
-  undo(edit board, done)
+  undo(edit board, done, mode)
   expect board.sheets.map(sheet => sheet.bin) == samples.all + [clips, washers]
 }

@@ -3,7 +3,8 @@ import storage
 import ./assumptions { Assumptions }
 import ./bands { find_bands }
 import ./bin { Bin, UnitValue }
-import ./board { Board, Hours, Sheet }
+import ./board { Board, Hours }
+import ./history { History }
 import ./pasting { Mode, Paste }
 import ./scores { Criterion, Weight }
 
@@ -18,6 +19,9 @@ live open_id = storage.slot("open-sheet", 0, area: :tab)
 
 // A value that's tried on the ruler shows all over the sheet, but doesn't replace the bin's own.
 var tried_value: UnitValue? = none
+
+// This tab's pastes and removals. Another tab's count as edits by hand.
+var history = History()
 
 pub live is_unreadable =
   @saved.is_unreadable or (@saved.found is none and @saved_earlier.is_unreadable)
@@ -77,22 +81,33 @@ pub fn add_sheet() {
   open(@saved.change(it => it.add(unnamed)))
 }
 
-pub fn remove_open_sheet() {
-  id = @sheet.id
-  @saved.change(it => it.remove(id))
-  neighbor = @clipboard.sheets.last_where(other => other.id < id) else @clipboard.sheets[0]
+// Returns the step's number in the history.
+pub fn remove_open_sheet() -> Int {
+  removed = @sheet
+  @saved.change(it => it.remove(removed.id))
+  neighbor = @clipboard.sheets.last_where(other => other.id < removed.id) else @clipboard.sheets[0]
   open(neighbor.id)
+  @history.add_removal(removed)
 }
 
-pub fn restore(removed: Sheet) { open(@saved.change(it => it.restore(removed))) }
-
-pub fn paste(text: Str, mode: Mode) -> Paste {
+// Returns what it did, and the step's number in the history.
+pub fn paste(text: Str, mode: Mode) -> (Paste, Int) {
   done = @saved.change(it => pasting.paste(edit it, text, mode))
   @tried_value = none
-  done
+  step = @history.add_paste(done, mode)
+  (done, step)
 }
 
-pub fn undo_paste(done: Paste) {
-  @tried_value = none
-  @saved.change(it => pasting.undo(edit it, done))
+pub fn undo(step: Int) {
+  before = @history
+  (after, restored) = @saved.change(it => {
+    var rest = before
+    id = rest.undo(step, edit it)
+    (rest, id)
+  })
+
+  (@history, @tried_value) = (after, none)
+  if restored is some(id) { open(id) }
 }
+
+pub fn let_stand(step: Int) { @history.let_stand(step) }
