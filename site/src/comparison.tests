@@ -2,7 +2,7 @@ import test_tabs { BrowserTab, css, open_tab, role }
 import ./assumptions { Assumptions }
 import ./bin { Bin }
 import ./estimates { Estimates }
-import ./helpers { board_with, figures_in, open_board, stamped, to_hundredth }
+import ./helpers { board_with, figures_in, open_board, stamped, to_hundredth, totals_on }
 import ./samples { washers }
 import ./scores { Weights }
 
@@ -98,6 +98,36 @@ test "a value that's only being tried is rounded too" {
   expect column_of(tab, :count) == "170.00 3.77 42.00 215.77 162.02 points worse"
   expect column_of(tab, :weigh) == "36.80 14.95 2.00 53.75 Count this way"
   expect column_of(tab, :trust) == "20.40 33.44 0.00 53.84 0.09 points worse"
+}
+
+test "close scores get the fewest decimals that tell them apart, and other sheets keep two" {
+  tab = open_tab("/")
+  tab.click(role(:tab, "Ball bearings"))
+  tab.type("Unit value", "2.938")
+  expect column_of(tab, :count) == "39.600 5.288 30.000 74.888 25.138 points worse"
+  expect column_of(tab, :weigh) == "28.800 18.950 2.000 49.750 Count this way"
+  expect column_of(tab, :trust) == "4.800 44.951 0.000 49.751 0.001 points worse"
+
+  tab.type("Unit value", "2.939")
+  expect tab.texts(css(".score")) == ["74.89", "49.76", "49.77"]
+  tab.click(role(:tab, "Odd springs"))
+  expect tab.texts(css(".score")) == ["3.41", "24.58", "3.41"]
+  expect tab.texts(css(".stamp")) == ["Tie", "Tie"]
+}
+
+test "so does a tried value, and so does paper, but the crew list keeps two" {
+  tab = open_tab("/")
+  tab.click(role(:tab, "Ball bearings"))
+  tab.click("Try $8.344")
+  expect tab.texts(css(".score")) == ["84.6192", "84.6188", "132.4632"]
+  expect tab.texts(css(".outcome"))[0] == "0.0004 points worse"
+
+  tab.type("Rough quantity", "196")
+  tab.type("Unit value", "8.577")
+  tab.set_printing(each(false, true))
+  expect tab.texts(css(".score")) == ["91.61092", "91.61093", "145.51972"]
+  expect tab.texts(css(".outcome"))[..2] == ["Count this way", "0.00001 points worse"]
+  expect totals_on(tab)[3] == "285.82"
 }
 
 // The exact scores are 0.00024, 0.00081 and 0.00204.
