@@ -24,8 +24,9 @@ pub fn points_worse(contest: Contest, method: Method, value: UnitValue) -> i128 
     }
   }
 
-  // No column looks better than one that's stamped.
+  // No column looks better than one that's stamped, and none looks as good unless it's stamped too.
   claim result >= 0
+  claim (result == 0) == contest.winners(value).has(method)
 
   // Writing it to two decimals doesn't round it again.
   claim rounded(result) == result
