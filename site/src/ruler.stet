@@ -16,7 +16,9 @@ fn slide_to(step: Int) {
   state.try_value(scale.value_under(F64(step) / steps_per_percent, @stretches))
 }
 
-fn step_at(percent: F64) -> Int { (percent * steps_per_percent).round().to_int_clamped(0, last_step) }
+fn step_at(percent: F64) -> Int {
+  (percent * steps_per_percent).round().to_int_clamped(0, last_step)
+}
 
 pub view Ruler() {
   <Heading/>

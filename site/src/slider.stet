@@ -48,13 +48,11 @@ pub view Slider(position: Int, on.slide: Int, ...input) {
     value={position}
     on.mount={listen(element)}
     on.pointercancel={if @finger is :undecided(_, _) { @finger = :ignored }}
-    on.input={
-      match @finger {
-        :lifted | :dragging => on.slide(value)
-        :undecided(_, _) => @held_back = value
-        :ignored => {}
-      }
-    }
+    on.input={match @finger {
+      :lifted | :dragging => on.slide(value)
+      :undecided(_, _) => @held_back = value
+      :ignored => {}
+    }}
     ...
   />
 }
