@@ -14,6 +14,10 @@ fn part(method: Method, criterion: Criterion) -> Figure {
 
 fn score(method: Method) -> Figure { state.contest.score(method, state.bin.unit_value) }
 
+live decimals = shown.decimals_for(state.contest, state.bin.unit_value)
+
+fn written(millionths: i128) -> Text { numbers.to_decimals(millionths, @decimals) }
+
 live ranked_scores = Method.all.map(method => score(method)).sorted()
 
 // Every bar is to one scale, on which the worst score fills its column.
@@ -24,7 +28,7 @@ fn bar_percent(points: Figure) -> F64 {
 pub view Comparison() {
   <table
     aria-label="Ways to count this bin"
-    style.--longest-figure="{numbers.two_decimals(@ranked_scores[2].units).size}"
+    style.--longest-figure="{written(@ranked_scores[2].units).size}"
   >
     <thead>
       <tr>
@@ -101,7 +105,7 @@ view Part(method: Method, criterion: Criterion) {
         <Measure method={method} criterion={criterion}/>
         " " <span class="times">"× {state.weights.get(criterion)}"</span>
       </span>
-      <span class="typed part">{numbers.two_decimals(@points.units)}</span>
+      <span class="typed part">{written(@points.units)}</span>
     </div>
     <div class="bar" style.width="{bar_percent(@points)}%"></div>
   </td>
@@ -125,12 +129,12 @@ view Measure(method: Method, criterion: Criterion) {
 
 view Score(method: Method) {
   live points = score(method)
-  live points_worse = shown.points_worse(state.contest, method, state.bin.unit_value)
+  live points_worse = shown.points_worse(state.contest, method, state.bin.unit_value, @decimals)
 
   <td data-method={method.name}>
     <div class="printed reminder" aria-hidden="true">{method.short_title}</div>
     <div class="line">
-      <span class="typed score">{numbers.two_decimals(@points.units)}</span>
+      <span class="typed score">{written(@points.units)}</span>
     </div>
     <div class="bar" style.width="{bar_percent(@points)}%"></div>
     <div class="outcome">
@@ -138,7 +142,7 @@ view Score(method: Method) {
         // A new key brings the stamp down again.
         <Stamp key="{state.sheet.id} {state.winners.is_tie()}"/>
       } else {
-        <small>"{numbers.two_decimals(@points_worse)} points worse"</small>
+        <small>"{written(@points_worse)} points worse"</small>
       }
     </div>
   </td>

@@ -2,7 +2,9 @@ import test_tabs { BrowserTab, css, open_tab, role }
 import ./assumptions { Assumptions }
 import ./bin { Bin }
 import ./estimates { Estimates }
-import ./helpers { board_with, figures_in, open_board, stamped, to_hundredth, totals_on }
+import ./helpers {
+  board_with, figures_in, open_board, stamped, to_places, decimals_needed, totals_on,
+}
 import ./samples { washers }
 import ./scores { Weights }
 
@@ -131,11 +133,12 @@ test "so does a tried value, and so does paper, but the crew list keeps two" {
 }
 
 // The exact scores are 0.00024, 0.00081 and 0.00204.
-test "scores that only round to the same figure aren't a tie" {
+test "scores that would all round to 0.00 are told apart, and aren't a tie" {
   bin = Bin { ..washers, quantity: 120, unit_value: 0.001 }
   tab = open_board(board_with(bin, Weights { minutes: 0, money: 1, packs: 0 }, Assumptions {}))
-  expect tab.texts(css(".score")) == ["0.00", "0.00", "0.00"] and stamped(tab) == [:count]
-  expect tab.texts(css(".outcome")) == ["Count this way", "0.00 points worse", "0.00 points worse"]
+  expect tab.texts(css(".score")) == ["0.000", "0.001", "0.002"] and stamped(tab) == [:count]
+  expect tab.texts(css(".outcome"))
+    == ["Count this way", "0.001 points worse", "0.002 points worse"]
 }
 
 test "scores in the billions are shown in full, each on one line" {
@@ -175,7 +178,7 @@ test "the parts on screen add up to the scores on screen, and the lowest are sta
   typed = board_with(bin, weights, Assumptions {}).contest(bin)
   exact = Method.all.map(method => typed.score(method, bin.unit_value))
   for i, method in Method.all {
-    expect totals[i] == to_hundredth(exact[i])
+    expect totals[i] == to_places(exact[i], decimals_needed(exact))
     column = "[data-method={method.name}]"
     expect tab.texts(css("{column} .part")).sum(text => read_figure(text).units) == totals[i].units
     expect tab.is_visible(css("{column} .stamp")) == (exact[i] == exact.min())
@@ -202,6 +205,10 @@ test "all nine workings show the right figures, and multiply out to their parts"
   outcomes = tab.texts(css(".outcome"))
   best = totals.min() else panic("there are no scores")
 
+  contest = board_with(bin, weights, assumptions).contest(bin)
+  places = decimals_needed(Method.all.map(method => contest.score(method, bin.unit_value)))
+  expect tab.texts(css(".part, .score")).all(text => text.cut('.').1?.size == places)
+
   var exact = List<Figure>()
   for i, method in Method.all {
     cost = Estimates(bin, assumptions).get(method)
@@ -212,8 +219,11 @@ test "all nine workings show the right figures, and multiply out to their parts"
     expect workings[i] == [minutes, Figure(weights.minutes)]
     expect workings[i + 3] == [pieces, price, dollars, Figure(weights.money)]
     expect workings[i + 6] == [packs, Figure(weights.packs)]
-    expect [parts[i], parts[i + 3], parts[i + 6]]
-      == [minutes * weights.minutes, to_hundredth(dollars * weights.money), packs * weights.packs]
+    expect [parts[i], parts[i + 3], parts[i + 6]] == [
+      minutes * weights.minutes,
+      to_places(dollars * weights.money, places),
+      packs * weights.packs,
+    ]
     expect totals[i] == parts[i] + parts[i + 3] + parts[i + 6]
     exact.push(minutes * weights.minutes + dollars * weights.money + packs * weights.packs)
   }

@@ -30,8 +30,19 @@ pub fn figures_in(text: Str) -> List<Figure> {
 }
 
 // Rounds as the page should, by std's arithmetic and not by the page's own.
-pub fn to_hundredth(figure: Figure) -> Figure {
-  figure.round(2, :half_up) else panic("the figure is too large to round")
+pub fn to_places(figure: Figure, decimals: Int) -> Figure {
+  figure.round(decimals, :half_up) else panic("the figure is too large to round")
+}
+
+pub fn to_hundredth(figure: Figure) -> Figure { to_places(figure, 2) }
+
+// The fewest decimals at which as many of these scores read as the lowest as really are.
+pub fn decimals_needed(scores: [Figure]) -> Int {
+  lowest = scores.min() else panic("there are no scores")
+  [2, 3, 4, 5, 6].first_where(decimals => {
+    scores.count(it => to_places(it, decimals) == to_places(lowest, decimals))
+      == scores.count(it => it == lowest)
+  }) else panic("six decimals are exact")
 }
 
 // The methods whose columns have a stamp on the open sheet.

@@ -4,7 +4,7 @@ import ./bin { Dollars, Quantity, UnitValue, WholePercent }
 import ./board { Hours }
 import ./estimates { Pieces }
 import ./scores { Figure }
-import ./shown
+import ./shown { Decimals }
 
 // How a field reads and writes one kind of number. The hint says what it accepts.
 pub data Format<T> { read: fn(Str) -> T?, write: fn(T) -> Text, hint: Text }
@@ -125,7 +125,10 @@ pub fn exact(figure: Figure) -> Text {
 }
 
 // Takes a figure's units, or a sum of them that may be too large to be a figure.
-pub fn two_decimals(millionths: i128) -> Text {
-  hundredths = shown.rounded(millionths) / 10_000
-  "{hundredths / 100}.{Int(hundredths % 100).zero_pad(2)}".with_commas()
+pub fn to_decimals(millionths: i128, decimals: Decimals) -> Text {
+  nearest = shown.rounded(millionths, decimals)
+  fraction = Int(nearest % 1_000_000 / shown.last_place(decimals))
+  "{nearest / 1_000_000}.{fraction.zero_pad(decimals)}".with_commas()
 }
+
+pub fn two_decimals(millionths: i128) -> Text { to_decimals(millionths, 2) }

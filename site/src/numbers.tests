@@ -1,4 +1,4 @@
-import ./helpers { to_hundredth }
+import ./helpers { to_hundredth, to_places }
 
 test "numbers are read as people write them" {
   expect read_quantity(" 2,400 ") == 2400
@@ -51,6 +51,14 @@ test "a half goes up, and may carry" {
 test "any figure is written as its nearest hundredth" (millionths: Size) {
   expect two_decimals(millionths) == exact(to_hundredth(Figure.units(millionths)))
 }
+
+test "any figure is written to any number of decimals" (millionths: Size, decimals: Decimals) {
+  text = to_decimals(millionths, decimals)
+  expect Figure.read(text.replace(",", "")) == to_places(Figure.units(millionths), decimals)
+  expect text.cut('.').1?.size == decimals
+}
+
+expect to_decimals(1_234_000_050, 6) == "1,234.000050"
 
 test "a total may be too large to be a figure" {
   expect two_decimals(12_000_000_000_000_005_000) == "12,000,000,000,000.01"

@@ -2,7 +2,10 @@ import test_tabs { BrowserTab, css, open_tab, role }
 import ./assumptions { Assumptions }
 import ./bin { Bin }
 import ./board { Hours }
-import ./helpers { figures_in, board_of, board_with, open_board, stamped, to_hundredth, totals_on }
+import ./helpers {
+  figures_in, board_of, board_with, open_board, stamped, to_hundredth, to_places, decimals_needed,
+  totals_on,
+}
 import ./samples { washers }
 import ./scores { Figure, Weights }
 import ./methods
@@ -188,12 +191,16 @@ test "under any limit, the totals are the sums of the planned columns on the bin
     sums[1] += workings[column + 3][2]
     sums[2] += workings[column + 6][0]
 
-    // The score on the sheet is rounded, so its exact value comes from the workings.
-    score = workings[column][0] * weights.minutes
-      + workings[column + 3][2] * weights.money
-      + workings[column + 6][0] * weights.packs
-    expect figures_in(tab.texts(css(".score"))[column]) == [to_hundredth(score)]
-    sums[3] += score
+    // The scores on the sheet are rounded, so their exact values come from the workings.
+    exact = List.filled_by(3, at => {
+      workings[at][0] * weights.minutes
+        + workings[at + 3][2] * weights.money
+        + workings[at + 6][0] * weights.packs
+    })
+
+    expect figures_in(tab.texts(css(".score"))[column])
+      == [to_places(exact[column], decimals_needed(exact))]
+    sums[3] += exact[column]
     expect tab.is_visible(css(".instead")) == (named != stamped(tab))
   }
 
