@@ -22,6 +22,30 @@ LINES = """(selector => [...document.querySelectorAll(selector)].map(element => 
   return text
 }).join('|'))"""
 
+# The text of each cell that has a figure or a working outside it.
+SPILLED = """[...document.querySelectorAll('.part, .score, .working, .outcome small, .total')].filter(it => {
+  const range = new Range(), cell = it.closest('td, .box').getBoundingClientRect()
+  range.selectNodeContents(it)
+  return [...range.getClientRects()].some(box => box.left < cell.left || box.right > cell.right)
+}).map(it => it.textContent).join('|')"""
+
+PROSE = "main :is(small, p, .working, .part, .score, .total, .range, .steps)"
+
+# These include the narrowest window for each layout.
+WIDTHS = [320, 340, 360, 390, 430, 600, 801, 1025, 1366]
+
+# The longest figures that there are, and then the longest with six decimals.
+LARGEST = {
+    "Rough quantity": "10,000,000", "Pack size": "1", "Still sealed": "100",
+    "Time to count a piece": "3599.99", "Time to open and reseal a pack": "3599.99",
+    "Error in a hand count": "99.99", "Error in a pack's label": "100",
+}
+CLOSEST = {
+    "Pack size": "5,000,000", "Time to count a piece": "60", "Time to open and reseal a pack": "0",
+    "Error in a hand count": "0", "Time to set up the scale": "30", "Time to weigh a load": "0",
+    "Size of a load": "10,000,000", "Size of the sample": "4,999,990", "Error with that sample": "0.01",
+}
+
 
 def texts(browser, selector):
     return browser.evaluate(f"{LINES}({selector!r})").split("|")
@@ -38,6 +62,28 @@ def enter(browser, entries):
     browser.next_frame()
 
 
+def set_weights(browser, weights):
+    browser.evaluate(f"""document.querySelectorAll('.weight input').forEach((slider, at) => {{
+      slider.value = {weights}[at]
+      slider.dispatchEvent(new Event('input', {{bubbles: true}}))
+    }})""")
+    browser.next_frame()
+
+
+def expect_whole_figures(browser):
+    for media, width in [("screen", width) for width in WIDTHS] + [("print", 703)]:
+        browser.call("Emulation.setEmulatedMedia", media=media)
+        resize(browser, width)
+
+        # No figure anywhere breaks, except that a working's may after a comma or its point.
+        broken = re.findall(r"\S*[$\d]\n[,.]?\d\S*", " ".join(texts(browser, PROSE)))
+        assert not broken, f"at {width}: {broken}"
+        for text in texts(browser, ".part, .score, .outcome small, .total"):
+            assert not re.search(r"[,.]\n\d", text), f"at {width}: {text!r}"
+        assert not (spilled := browser.evaluate(SPILLED)), f"at {width}: {spilled}"
+    browser.call("Emulation.setEmulatedMedia", media="screen")
+
+
 with tempfile.TemporaryDirectory(ignore_cleanup_errors=True) as profile, Browser(profile) as browser:
     browser.open(serve_site())
     browser.expect("window.item?.value", "M6 washers")
@@ -51,3 +97,14 @@ with tempfile.TemporaryDirectory(ignore_cleanup_errors=True) as profile, Browser
         assert worse == ["2,996,111,929.20", "7,646,306,905.80"], f"at {width}: {worse}"
         for text in texts(browser, ".working"):
             assert not re.search(r"\d\n\d", text), f"at {width}: {text!r}"
+
+    expect_whole_figures(browser)
+    enter(browser, LARGEST)
+    set_weights(browser, [10, 10, 10])
+    assert texts(browser, ".score")[0] == "1,011,999,866,677.00"
+    expect_whole_figures(browser)
+
+    enter(browser, CLOSEST)
+    set_weights(browser, [1, 1, 0])
+    assert texts(browser, ".score") == ["10,000,000.000000", "9,999,999.999999", "99,999,990,000.100000"]
+    expect_whole_figures(browser)
