@@ -38,7 +38,7 @@ WIDTHS = [320, 340, 360, 390, 430, 600, 801, 1025, 1366]
 LARGEST = {
     "Rough quantity": "10,000,000", "Pack size": "1", "Still sealed": "100",
     "Time to count a piece": "3599.99", "Time to open and reseal a pack": "3599.99",
-    "Error in a hand count": "99.99", "Error in a pack's label": "100",
+    "Error in a hand count": "99.99", "Error with that sample": "100", "Error in a pack's label": "100",
 }
 CLOSEST = {
     "Pack size": "5,000,000", "Time to count a piece": "60", "Time to open and reseal a pack": "0",

@@ -79,10 +79,13 @@ tfoot :is(th, td) { border-top: 4px double var(--ink); vertical-align: top }
 }
 
 .working { font-size: 0.9375rem; line-height: 1.3 }
+.long-figure { display: inline-block }
 .times { color: var(--pen); white-space: nowrap }
 
 /* A long figure shrinks to fit its column. Each typed character is 0.6em wide. */
-.part, .score { margin-left: auto; font-size: min(var(--size), 164cqw / var(--longest-figure)) }
+.part, .score, .gap { font-size: min(var(--size), 164cqw / var(--longest-figure)); white-space: nowrap }
+.part, .score { margin-left: auto }
+.gap { --size: 1em }
 .part { --size: 1.125rem; line-height: 1.25rem }
 .score { --size: 1.625rem; line-height: 1.9rem }
 
@@ -103,6 +106,7 @@ tfoot :is(th, td) { border-top: 4px double var(--ink); vertical-align: top }
   place-items: center;
   min-height: 3.9rem;
   text-align: center;
+  container-type: inline-size;
 }
 
 .stamp {

@@ -116,15 +116,27 @@ view Measure(method: Method, criterion: Criterion) {
   live value = state.bin.unit_value
 
   match criterion {
-    :minutes => "{@estimate.minutes.text().with_commas()} min"
+    :minutes => {
+      <LongFigure text={@estimate.minutes.text().with_commas()}/> " min"
+    }
     :money => {
       <small>
-        "{numbers.pieces(@estimate.pieces_at_risk)} pieces off at {numbers.price(@value)} "
+        <LongFigure text={numbers.pieces(@estimate.pieces_at_risk)}/>
+        " pieces off at {numbers.price(@value)} "
       </small>
-      "${numbers.exact(state.contest.measure(method, :money, @value))}"
+      <LongFigure text="${numbers.exact(state.contest.measure(method, :money, @value))}"/>
     }
     :packs => "{@estimate.packs_opened.with_noun("pack")}"
   }
+}
+
+// If it's too long for a line of its own, it breaks after a comma or its decimal point.
+view LongFigure(text: Str) {
+  live groups = text.replace(",", ", ").replace(".", ". ").words().list().map(it => "{it}")
+
+  <span class="long-figure">
+    for i, group in @groups key i { {group} <wbr/> }
+  </span>
 }
 
 view Score(method: Method) {
@@ -142,7 +154,7 @@ view Score(method: Method) {
         // A new key brings the stamp down again.
         <Stamp key="{state.sheet.id} {state.winners.is_tie()}"/>
       } else {
-        <small>"{written(@points_worse)} points worse"</small>
+        <small><span class="gap">{written(@points_worse)}</span> " points worse"</small>
       }
     </div>
   </td>

@@ -1,4 +1,4 @@
-.totals { display: flex; flex-wrap: wrap; border: var(--thick-rule) }
+.totals { display: flex; flex-wrap: wrap; border: var(--thick-rule); container-type: inline-size }
 
 .box {
   display: block;
@@ -11,8 +11,10 @@
 
 .printed { display: block; color: var(--ink); font-size: 0.8125rem }
 
-label, .total { font-size: 1.35rem }
-.total { display: block; overflow-wrap: anywhere }
+label { font-size: 1.35rem }
+
+/* A total shrinks if it's too long for a row of its own. Each typed character is 0.6em wide. */
+.total { display: block; font-size: min(1.35rem, 1.64 * (100cqw - 1.6rem) / var(--characters)) }
 
 .fit { display: flex; flex-wrap: wrap; align-items: baseline; gap: 0.25rem 1rem }
 .fit:not(:has(*)) { margin-top: -1rem }

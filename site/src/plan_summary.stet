@@ -40,7 +40,7 @@ pub view PlanSummary() {
 view Total(title: Str, figure: Str, children: view()) {
   <div class="box">
     <span class="printed">{title}</span>
-    <span class="typed total">{figure}</span>
+    <span class="typed total" style.--characters="{figure.size}">{figure}</span>
     children()
   </div>
 }

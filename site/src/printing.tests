@@ -54,6 +54,13 @@ test "the count sheet and its assumptions fit on one page" {
   expect fits_on_one_page(tab) and not tab.overflows_horizontally(css("html"))
 }
 
+test "a sheet with five decimals fits on one page too" {
+  bin = Bin { ..samples.all[2], quantity: 196, unit_value: 8.577 }
+  tab = open_board(board_with(bin, Weights {}, Assumptions {}))
+  print(tab)
+  expect tab.texts(css(".score"))[0] == "91.61092" and fits_on_one_page(tab)
+}
+
 test "a long crew list is printed in full" {
   set_time_limit(120s)
   var board = Board()
