@@ -171,6 +171,8 @@ pub proof fn dearer_is_never_sloppier(
     - contest.estimates.get(for_cheap).pieces_at_risk.units
   spec cheap_gap = contest.score(for_dear, cheap).units - contest.score(for_cheap, cheap).units
   spec dear_gap = contest.score(for_dear, dear).units - contest.score(for_cheap, dear).units
+
+  // Each method wins at its own value.
   prove dear_gap <= 0 <= cheap_gap
 
   // If the dear part's method were the riskier, the rise in value would only have set it back.

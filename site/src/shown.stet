@@ -101,6 +101,7 @@ pub proof fn shown_parts_add_up(
   claim rounded(contest.score(method, value).units, decimals)
     == Criterion.all.sum(it => rounded(contest.part(method, it, value).units, decimals))
 
+  // The other two parts are whole numbers of tenths.
   spec cost = contest.estimates.get(method)
   spec minutes = cost.minutes.units * contest.weights.minutes
   spec money = contest.part(method, :money, value).units
