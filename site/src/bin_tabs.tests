@@ -1,6 +1,6 @@
 import json
 import test_tabs { css, open_tab, role, wait }
-import ./helpers { long_aisle, open_board }
+import ./helpers { long_aisle, open_board, totals_on }
 
 with test_tabs
 
@@ -37,6 +37,18 @@ test "a new bin is ready to be named, and is still open after a reload" {
   expect tab.value("Item") == "Rivets" and tab.value("Pack size") == "40"
   tab.click(role(:tab, "M6 washers"))
   expect tab.value("Pack size") == "100"
+}
+
+test "a new bin starts with the open one's figures, and not with a value that's being tried" {
+  tab = open_tab("/")
+  tab.click(role(:tab, "Flange nuts"))
+  tab.press_in("Ruler of unit values", "end")
+  expect tab.texts(css(".cursor")) == ["Trying $10,000.00"]
+  tab.click("New bin")
+  expect ["Rough quantity", "Unit value", "Pack size", "Still sealed"].map(box => tab.value(box))
+    == ["5,000", "0.22", "200", "80"]
+  expect tab.texts(css(".cursor")) == ["This bin $0.22"]
+  expect totals_on(tab) == ["55.4", "$26.91", "17", "390.14"]
 }
 
 test "Undo brings a removed bin back to its place, as it was" {

@@ -132,6 +132,24 @@ test "so does a tried value, and so does paper, but the crew list keeps two" {
   expect totals_on(tab)[3] == "285.82"
 }
 
+test "scores that differ at two decimals keep two, even if they would read the same at three" {
+  tab = open_tab("/")
+  tab.click(role(:tab, "Ball bearings"))
+  tab.type("Rough quantity", "190")
+  tab.type("Unit value", "8.808")
+  expect tab.texts(css(".score")) == ["91.14", "91.13", "148.37"] and stamped(tab) == [:weigh]
+  expect tab.texts(css(".outcome"))[0] == "0.01 points worse"
+}
+
+test "a tie gets the decimals that tell it from a close loser" {
+  tab = open_tab("/")
+  tab.type("Rough quantity", "500")
+  tab.type("Unit value", "0.197")
+  tab.type("Still sealed", "0")
+  expect tab.texts(css(".score")) == ["27.785", "27.792", "27.785"]
+  expect tab.texts(css(".outcome")) == ["Tie", "0.007 points worse", "Tie"]
+}
+
 // The exact scores are 0.00024, 0.00081 and 0.00204.
 test "scores that would all round to 0.00 are told apart, and aren't a tie" {
   bin = Bin { ..washers, quantity: 120, unit_value: 0.001 }

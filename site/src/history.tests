@@ -142,6 +142,15 @@ test "undoing a removal brings the bin back at once, even after the rest were re
   expect desk.figures() == [("pins", 2400, 100), ("nuts", 1, 1)]
 }
 
+test "if an Undo would empty the board, an updated bin stays rather than an added one" {
+  var desk = Desk { board: board_of([washers]) }
+  desk.paste(:add_and_update, one_nut, none)
+  desk.remove(0)
+  desk.paste(:add_and_update, one_nut, Line { ..one_nut, name: :pins })
+  for at in [0, 1] { desk.undo(at) }
+  expect desk.figures() == [("nuts", 1, 1)]
+}
+
 test "a later paste stands once its Undo has gone, and is forgotten with the older one" (
   mode: Mode,
 ) {

@@ -106,6 +106,41 @@ test "replacing all the bins twice, and undoing the older first, leaves no extra
   expect items(tab) == sample_items() and totals_on(tab) == ["40.9", "$18.14", "16", "286.31"]
 }
 
+test "a pasted bin that was removed stays gone when the paste and then the removal are undone" {
+  tab = open_tab("/")
+  paste_in(tab, "B-1|Pins|500|0.10|50|80", "Add and update")
+  tab.click(role(:tab, "B-1 Pins"))
+  tab.click("Remove bin")
+  for _ in 0..2 {
+    undo_oldest(tab)
+    expect items(tab) == sample_items() and tab.value("Item") == "Odd springs"
+    expect totals_on(tab) == ["40.9", "$18.14", "16", "286.31"]
+  }
+
+  expect tab.count(css(".toast")) == 0
+}
+
+test "a paste and a return to the defaults are undone separately, in either order" {
+  tab = open_tab("/")
+  tab.type("Time to count a piece", "2")
+  paste_in(tab, "B-1|Pins|500|0.10|50|80", "Add and update")
+  tab.click("Restore defaults")
+  expect totals_on(tab) == ["42.7", "$18.96", "16", "297.61"]
+
+  is_paste_first = each(true, false)
+  if is_paste_first {
+    undo_oldest(tab)
+    expect totals_on(tab) == ["40.9", "$18.14", "16", "286.31"]
+  } else {
+    tab.click(css(".toast:first-child button", text: "Undo"))
+    expect totals_on(tab) == ["64.6", "$18.02", "17", "382.50"]
+  }
+
+  tab.click("Undo")
+  expect tab.value("Time to count a piece") == "2" and items(tab) == sample_items()
+  expect totals_on(tab) == ["60.8", "$17.20", "17", "363.20"]
+}
+
 test "a pasted bin that was the only one left goes when the removal is undone" {
   tab = open_board(board_of([samples.washers]))
   paste_in(tab, "|Pins|500|0.10|50|80", "Add and update")

@@ -89,6 +89,18 @@ test "at 0.5 hours nothing fits, until the limit is rubbed out" {
   expect orders(tab) == "Trust Weigh Count Trust Tie:" and not tab.is_visible(css(".margin"))
 }
 
+test "thousands of minutes have their comma wherever they're shown" {
+  tab = open_tab("/")
+  tab.type("Rough quantity", "6,000,000")
+  tab.type("Still sealed", "0")
+  tab.type("Hours available", "1")
+  expect tab.texts(css("[data-method=weigh] .working"))[0] == "8,005.4 min × 4"
+  expect tab.texts(css("[data-method=weigh] .cost"))[0].starts_with("8,005.4 min,")
+  expect tab.texts(css("[data-method=weigh] .workings b"))[0] == "8,005.4 min"
+  expect totals_on(tab) == ["8,032.4", "$1,979.45", "0", "42,026.87"]
+  expect tab.texts(css(".duration, .short")) == ["133 h 52.4 min", "7,972.4 minutes short"]
+}
+
 test "hours that aren't valid leave the limit as it was" {
   tab = open_tab("/")
   tab.type("Hours available", "201")
