@@ -1,32 +1,16 @@
 // Undoes pastes and removals, in any order. If a later step has since dealt with a bin, an older
 // step's Undo leaves that bin alone, and hands its change on to be taken back with the later one.
-import ./assumptions { put_back }
 import ./bin { Bin }
 import ./board { Board, Sheet }
-import ./pasting { Mode, Paste }
-
-// What a step did to one bin, which is none while it's off the board.
-data Change { before: Bin?, after: Bin? }
-
-// Whatever she has changed by hand since is newer, and stays.
-fn Change.taken_back_from(self, now: Bin?) -> Bin? {
-  if now == @after { return @before }
-
-  (some(before), some(after)) = (@before, @after) else return now
-  var bin = try now
-  put_back(edit bin.quantity, after.quantity, before.quantity)
-  put_back(edit bin.unit_value, after.unit_value, before.unit_value)
-  put_back(edit bin.pack_size, after.pack_size, before.pack_size)
-  put_back(edit bin.sealed_percent, after.sealed_percent, before.sealed_percent)
-  bin
-}
+import ./change { Change }
+import ./pasting { Mode }
 
 fn without(changes: [Change], take bin: Bin?) -> Bin? {
   for change in changes { bin = change.taken_back_from(bin) }
   bin
 }
 
-type Kind = paste(Mode) | removal
+pub type Kind = paste(Mode) | removal
 
 // For each sheet's id, it has its own change and then any older ones that it has been handed.
 data Step { number: Int, kind: Kind, changes: Map<Int, List<Change>>, is_on_offer: Bool = true }
@@ -36,25 +20,9 @@ pub type History { steps: List<Step> = [], next_number: Int = 0 }
 
 pub fn History.new() -> History { History {} }
 
-// This and the next return the step's number.
-pub fn History.add_paste(edit self, done: Paste, mode: Mode) -> Int {
-  var changes = Map<Int, List<Change>>()
-  for it in done.removed { changes[it.id] = [Change { before: it.bin, after: none }] }
-  for it in done.added { changes[it.id] = [Change { before: none, after: it.bin }] }
-  for it in done.updated {
-    changes[it.id] = [Change { before: it.before, after: it.after }]
-  }
-
-  @add(:paste(mode), changes)
-}
-
-pub fn History.add_removal(edit self, removed: Sheet) -> Int {
-  var changes = Map<Int, List<Change>>()
-  changes[removed.id] = [Change { before: removed.bin, after: none }]
-  @add(:removal, changes)
-}
-
-fn History.add(edit self, kind: Kind, take changes: Map<Int, List<Change>>) -> Int {
+// Returns the step's number.
+pub fn History.add(edit self, kind: Kind, done: [Change]) -> Int {
+  changes = Map.of(done, change => (change.id(), List<Change>.filled(1, change)))
   @steps.push(Step { number: @next_number, kind, changes })
   @next_number += 1
   @next_number - 1
@@ -85,7 +53,7 @@ pub fn History.undo(edit self, number: Int, edit board: Board) -> Int? {
   }
 
   for id, changes in step.changes {
-    if changes[0].after is none { continue }
+    if changes[0] is :removed(_) { continue }
     if @steps[at..].find_where(it => it.changes.has(id)) is some(later) {
       @steps[at + later].changes[id].extend(changes)
     } else {

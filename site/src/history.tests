@@ -28,16 +28,19 @@ fn Desk.paste(edit self, mode: Mode, first: Line, second: Line?) {
   var lines: List<Line> = [first]
   if second is some(line) and line.name != first.name { lines.push(line) }
   text = lines.map(it => "\t{it.name.name}\t{it.quantity}\t1\t{it.pack_size}\t0").join("\n")
+  @paste_text(text, mode)
+}
+
+fn Desk.paste_text(edit self, text: Str, mode: Mode) {
   done = pasting.paste(edit @board, text, mode)
-  ids = (done.added + done.removed).map(it => it.id) + done.updated.map(it => it.id)
-  step = @history.add_paste(done, mode)
+  (step, ids) = (@history.add(:paste(mode), done), done.map(change => change.id()))
   @offers.push(Offer { step, is_paste: true, replaces_all: mode == :replace_all, ids })
 }
 
 fn Desk.remove(edit self, at: Int) {
   sheet = copy @board.sheets[at]
   @board.remove(sheet.id)
-  step = @history.add_removal(sheet)
+  step = @history.add(:removal, [:removed(sheet)])
   @offers.push(Offer { step, is_paste: false, replaces_all: false, ids: [sheet.id] })
 }
 
@@ -56,6 +59,41 @@ fn Desk.undo(edit self, at: Int) {
 }
 
 fn with_id(sheets: [Sheet], id: Int) -> Sheet? { sheets.first_where(sheet => sheet.id == id) }
+
+test "Undo straight after a paste gives back the same sheets" (figures: List<Bin>, mode: Mode) {
+  var text = "Z\tPins\t1\t1\t1\t0\n"
+  for at, bin in figures {
+    name = samples.all.get(at)?.name else "Bin {at}"
+    text.add("\t{name}\t{bin.quantity}\t{bin.unit_value}\t{bin.pack_size}\t{bin.sealed_percent}\n")
+  }
+
+  var desk = Desk { board: Board() }
+  desk.paste_text(text, mode)
+  desk.undo(0)
+  expect desk.board.sheets == Board().sheets
+}
+
+test "Undo keeps each figure that was retyped, and leaves a removed bin removed" {
+  var desk = Desk { board: Board() }
+  desk.paste_text("\tM6 washers\t9\t8\t7\t6\n\tFlange nuts\t9\t8\t7\t6", :add_and_update)
+  desk.board.set_bin(0, Bin { ..desk.board.sheets[0].bin, location: "B", pack_size: 3 })
+  desk.board.remove(1)
+  desk.board.hours = 2
+  desk.undo(0)
+  expect desk.board.sheets[0].bin == Bin { ..washers, location: "B", pack_size: 3 }
+  expect desk.board.sheets[1..] == Board().sheets[2..] and desk.board.hours == 2
+}
+
+test "Undo keeps a pasted bin that was edited, and a bin that was added" (mode: Mode) {
+  var desk = Desk { board: Board() }
+  desk.paste_text("A\tPins\t9\t8\t7\t6\nB\tClips\t9\t8\t7\t6", mode)
+  pasted = copy desk.board.sheets[desk.board.sheets.size - 1]
+  clips = Bin { ..pasted.bin, quantity: 10 }
+  desk.board.set_bin(pasted.id, clips)
+  _ = desk.board.add(washers)
+  desk.undo(0)
+  expect desk.board.sheets.map(sheet => sheet.bin) == samples.all + [clips, washers]
+}
 
 test "no Undo of a paste takes back a later step, and all the Undos give back her bins" (
   first: Name,

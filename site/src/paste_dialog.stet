@@ -2,13 +2,16 @@
 import icons { Icon }
 import widgets/dialog
 import widgets/toasts
-import ./pasting { Mode, Paste }
+import ./change { Change }
+import ./pasting { Mode }
 import ./state
 
-action offer_undo(done: Paste, step: Int) {
+action offer_undo(done: List<Change>, step: Int) {
   overlap if running
 
-  (added, updated, removed) = (done.added.size, done.updated.size, done.removed.size)
+  added = done.count(it => it is :added(_))
+  updated = done.count(it => it is :updated(_, _, _))
+  removed = done.count(it => it is :removed(_))
   news = "Added {added.with_noun("bin")}, updated {updated.with_commas()} and removed {removed.with_commas()}."
 
   // A whole aisle takes a while to look over.

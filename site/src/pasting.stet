@@ -1,16 +1,13 @@
 // Puts a stock list on the board.
 import ./bin { Bin }
 import ./board { Board, Sheet, keeps_the_rest }
+import ./change { Change }
 import ./stock_list { identity }
 
 pub type Mode = add_and_update | replace_all
 
-pub data Update { id: Int, before: Bin, after: Bin }
-
-// What a paste did.
-pub data Paste { added: List<Sheet> = [], updated: List<Update> = [], removed: List<Sheet> = [] }
-
-pub fn paste(edit board: Board, text: Str, mode: Mode) -> Paste {
+// Returns what it did to each bin.
+pub fn paste(edit board: Board, text: Str, mode: Mode) -> List<Change> {
   claim if fails { identical(board, old board) }
   claim keeps_the_rest(board, old board)
 
@@ -21,16 +18,16 @@ pub fn paste(edit board: Board, text: Str, mode: Mode) -> Paste {
   }
 }
 
-fn add_and_update(edit board: Board, bins: [Bin]) -> Paste {
+fn add_and_update(edit board: Board, bins: [Bin]) -> List<Change> {
   claim spares_the_unnamed(board.sheets, old board.sheets, bins)
     and keeps_the_rest(board, old board)
 
   // Every line either updates a bin or adds one.
-  claim result.added.size + result.updated.size == bins.size and result.removed.is_empty()
-  claim board.sheets.size == old board.sheets.size + result.added.size
+  claim result.size == bins.size and result.count(it => it is :removed(_)) == 0
+  claim board.sheets.size == old board.sheets.size + result.count(it => it is :added(_))
 
   known = board.sheets.map(sheet => identity(sheet.bin.location, sheet.bin.name))
-  var done = Paste {}
+  var added = List<Change>(), updated = List<Change>()
   for bin in bins {
     invariant spares_the_unnamed(board.sheets, old board.sheets, bins)
       and keeps_the_rest(board, old board)
@@ -39,13 +36,14 @@ fn add_and_update(edit board: Board, bins: [Bin]) -> Paste {
       (id, before) = (board.sheets[at].id, board.sheets[at].bin)
       after = Bin { ..bin, location: before.location, name: before.name }
       board.set_bin(id, after)
-      done.updated.push(Update { id, before, after })
+      updated.push(:updated(id, before, after))
     } else {
-      done.added.push(Sheet { id: board.add(bin), bin })
+      added.push(:added(Sheet { id: board.add(bin), bin }))
     }
   }
 
-  done
+  // Undo follows this order, so if one bin has to stay on the board, it's one that was there first.
+  added + updated
 }
 
 // Each sheet is in its place, and just as it was, unless a line has its location and item.
@@ -57,11 +55,13 @@ spec fn spares_the_unnamed(after: [Sheet], before: [Sheet], lines: [Bin]) -> Boo
   }
 }
 
-fn replace_all(edit board: Board, bins: [Bin]) -> Paste {
+fn replace_all(edit board: Board, bins: [Bin]) -> List<Change> {
   claim board.sheets.map(sheet => sheet.bin) == bins and keeps_the_rest(board, old board)
-  claim result.added == board.sheets and result.removed == old board.sheets
+  claim result
+    == (old board.sheets).map(sheet => Change.removed(sheet))
+      + board.sheets.map(sheet => Change.added(sheet))
 
-  removed = board.sheets
+  removed = board.sheets.map(sheet => Change.removed(sheet))
   board.replace_all(bins)
-  Paste { added: board.sheets, removed }
+  removed + board.sheets.map(sheet => Change.added(sheet))
 }

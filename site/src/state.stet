@@ -4,8 +4,9 @@ import ./assumptions { Assumptions }
 import ./bands { find_bands }
 import ./bin { Bin, UnitValue }
 import ./board { Board, Hours }
+import ./change { Change }
 import ./history { History }
-import ./pasting { Mode, Paste }
+import ./pasting { Mode }
 import ./scores { Criterion, Weight }
 
 // Only the area :unsent outlasts a killed browser. Earlier builds saved in :local, so that board
@@ -87,14 +88,14 @@ pub fn remove_open_sheet() -> Int {
   @saved.change(it => it.remove(removed.id))
   neighbor = @clipboard.sheets.last_where(other => other.id < removed.id) else @clipboard.sheets[0]
   open(neighbor.id)
-  @history.add_removal(removed)
+  @history.add(:removal, [:removed(removed)])
 }
 
 // Returns what it did, and the step's number in the history.
-pub fn paste(text: Str, mode: Mode) -> (Paste, Int) {
+pub fn paste(text: Str, mode: Mode) -> (List<Change>, Int) {
   done = @saved.change(it => pasting.paste(edit it, text, mode))
   @tried_value = none
-  step = @history.add_paste(done, mode)
+  step = @history.add(:paste(mode), done)
   (done, step)
 }
 
