@@ -100,11 +100,13 @@ pub fn paste(text: Str, mode: Mode) -> (List<Change>, Int) {
 }
 
 pub fn undo(step: Int) {
+  // The closure runs again if another tab saves meanwhile, so it can't use a var. Each run starts
+  // from its own copy of the history, and only the copy from the run that's saved is kept.
   before = @history
   (after, restored) = @saved.change(it => {
-    var rest = before
-    id = rest.undo(step, edit it)
-    (rest, id)
+    var attempt = before
+    id = attempt.undo(step, edit it)
+    (attempt, id)
   })
 
   (@history, @tried_value) = (after, none)
