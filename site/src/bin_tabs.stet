@@ -1,15 +1,12 @@
 // An index tab for each bin, and the buttons that add and remove one.
 import icons { Icon }
 import widgets/tabs
-import widgets/toasts
 import ./state
+import ./undo_offer
 
-action remove_open_sheet() {
-  overlap if running
-
+fn remove_open_sheet() {
   news = "Removed {state.sheet.bin.title()}."
-  step = state.remove_open_sheet()
-  if await toasts.show_with_button(news, "Undo") { state.undo(step) } else { state.let_stand(step) }
+  undo_offer.show(news, state.remove_open_sheet(), 10s)
 }
 
 live labels = Map.of(state.clipboard.sheets, sheet => (sheet.id, sheet.bin.label()))

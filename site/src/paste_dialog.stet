@@ -1,25 +1,16 @@
 // The button for pasting a stock list, and the slip that it opens.
 import icons { Icon }
 import widgets/dialog
-import widgets/toasts
 import ./change { Change }
 import ./pasting { Mode }
 import ./state
+import ./undo_offer
 
-action offer_undo(done: List<Change>, step: Int) {
-  overlap if running
-
+fn news_of(done: [Change]) -> Text {
   added = done.count(it => it is :added(_))
   updated = done.count(it => it is :updated(_, _, _))
   removed = done.count(it => it is :removed(_))
-  news = "Added {added.with_noun("bin")}, updated {updated.with_commas()} and removed {removed.with_commas()}."
-
-  // A whole aisle takes a while to look over.
-  if await toasts.show_with_button(news, "Undo", duration: 1m) {
-    state.undo(step)
-  } else {
-    state.let_stand(step)
-  }
+  "Added {added.with_noun("bin")}, updated {updated.with_commas()} and removed {removed.with_commas()}."
 }
 
 pub view PasteButton() {
@@ -34,7 +25,9 @@ pub view PasteButton() {
     }
 
     (@is_open, @text, @reasons) = (false, "", [])
-    offer_undo(done, step)
+
+    // A whole aisle takes a while to look over.
+    undo_offer.show(news_of(done), step, 1m)
   }
 
   <button class="small" on.click={@is_open = true}>
