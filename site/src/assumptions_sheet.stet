@@ -52,7 +52,7 @@ view Group(method: Method, title: Str, children: view()) {
     <div class="workings">
       <span class="printed">"This bin: {method.title}"</span>
       <small>
-        {workings.time(@work, @assumed)} " → " <b>"{@estimate.minutes.text().with_commas()} min"</b>
+        {workings.time(@work, @assumed)} " → " <b>"{numbers.minutes(@estimate.minutes)} min"</b>
       </small>
       <small>
         {workings.error(@work, @assumed)}

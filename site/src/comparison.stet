@@ -117,7 +117,7 @@ view Measure(method: Method, criterion: Criterion) {
 
   match criterion {
     :minutes => {
-      <LongFigure text={@estimate.minutes.text().with_commas()}/> " min"
+      <LongFigure text={numbers.minutes(@estimate.minutes)}/> " min"
     }
     :money => {
       <small>

@@ -2,7 +2,7 @@
 import ./assumptions { Hundredths, Percent, Seconds }
 import ./bin { Dollars, Quantity, UnitValue, WholePercent }
 import ./board { Hours }
-import ./estimates { Pieces }
+import ./estimates { Pieces, Tenths }
 import ./scores { Figure }
 import ./shown { Decimals }
 
@@ -108,6 +108,8 @@ fn write_percent(number: Percent) -> Text { short(number) }
 fn write_hours(limit: Hours?) -> Text { short(limit else return "") }
 
 pub fn short(number: Hundredths) -> Text { number.text().without_trailing_zeros().with_commas() }
+
+pub fn minutes(number: Tenths) -> Text { number.text().with_commas() }
 
 pub fn pieces(number: Pieces) -> Text {
   text = number.text().without_trailing_zeros().with_commas()

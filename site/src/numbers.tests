@@ -38,6 +38,8 @@ test "an exact figure is never rounded as it's written" (figure: Figure) {
   expect Figure.read(exact(figure).replace(",", "")) == figure
 }
 
+expect [minutes(0), minutes(9.2), minutes(8005.4)] == ["0.0", "9.2", "8,005.4"]
+
 expect [price(0.04), price(0.157), price(10_000)] == ["$0.04", "$0.157", "$10,000.00"]
 
 expect [exact(0), exact(1200.5), exact(2.0809), exact(2.08093), exact(2.080936)]

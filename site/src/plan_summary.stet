@@ -19,7 +19,7 @@ pub view PlanSummary() {
         on.enter={state.set_hours(value)}
       />
     </label>
-    <Total title="Total minutes" figure={@totals.minutes.text().with_commas()}>
+    <Total title="Total minutes" figure={numbers.minutes(@totals.minutes)}>
       <small class="duration">{wording.duration(@totals.minutes)}</small>
     </Total>
     <Total title="Money at risk" figure="${numbers.two_decimals(@totals.money)}"/>

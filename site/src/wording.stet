@@ -63,8 +63,8 @@ pub fn similar_bins(bin: Bin) -> Text {
 }
 
 pub fn cost(estimate: Estimate) -> Text {
-  (minutes, pieces) = (estimate.minutes.text(), numbers.pieces(estimate.pieces_at_risk))
-  "{minutes.with_commas()} min, about {pieces} pieces off"
+  (minutes, pieces) = (numbers.minutes(estimate.minutes), numbers.pieces(estimate.pieces_at_risk))
+  "{minutes} min, about {pieces} pieces off"
 }
 
 // Puts the weights in money, where it's easier to tell whether they're sensible.
@@ -77,11 +77,11 @@ pub fn exchange_rate(weights: Weights) -> Text {
 }
 
 pub fn duration(minutes: Tenths) -> Text {
-  "{(minutes.units / 600).with_commas()} h {Tenths.units(minutes.units % 600)} min"
+  "{(minutes.units / 600).with_commas()} h {numbers.minutes(minutes % 60)} min"
 }
 
 pub fn margin(fit: Fit) -> Text {
-  "{fit.spare.abs().text().with_commas()} minutes {if fit.spare < 0 { "short" } else { "to spare" }}"
+  "{numbers.minutes(fit.spare.abs())} minutes {if fit.spare < 0 { "short" } else { "to spare" }}"
 }
 
 pub fn changes(fit: Fit) -> Text {
