@@ -75,6 +75,18 @@ pub fn Contest.score(self, method: Method, value: UnitValue) -> Figure {
   @part(method, :minutes, value) + @part(method, :money, value) + @part(method, :packs, value)
 }
 
+pub data Scores { count: Figure, weigh: Figure, trust: Figure }
+
+pub fn Contest.scores(self, value: UnitValue) -> Scores {
+  Scores {
+    count: @score(:count, value),
+    weigh: @score(:weigh, value),
+    trust: @score(:trust, value),
+  }
+}
+
+pub fn Scores.lowest(self) -> Figure { min(@count, min(@weigh, @trust)) }
+
 // The methods that share the lowest score. More than one is a tie.
 pub data Winners { count: Bool = false, weigh: Bool = false, trust: Bool = false }
 
@@ -114,9 +126,13 @@ pub fn Contest.winners(self, value: UnitValue) -> Winners {
 
   claim any method: Method { result.has(method) }
 
-  (count, weigh, trust) = (@score(:count, value), @score(:weigh, value), @score(:trust, value))
-  lowest = min(count, min(weigh, trust))
-  Winners { count: count == lowest, weigh: weigh == lowest, trust: trust == lowest }
+  scores = @scores(value)
+  lowest = scores.lowest()
+  Winners {
+    count: scores.count == lowest,
+    weigh: scores.weigh == lowest,
+    trust: scores.trust == lowest,
+  }
 }
 
 // Two sheets that differ only in criteria weighted at zero have the same scores and winners.

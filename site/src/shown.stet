@@ -77,10 +77,7 @@ pub fn points_worse(
   // Writing it out doesn't round it again.
   claim rounded(result, decimals) == result
 
-  lowest = min(
-    contest.score(:count, value),
-    min(contest.score(:weigh, value), contest.score(:trust, value)),
-  )
+  lowest = contest.scores(value).lowest()
   rounded(contest.score(method, value).units, decimals) - rounded(lowest.units, decimals)
 }
 
