@@ -1,7 +1,7 @@
 // The three columns, with a weight at the start of each row and the stamp at the foot.
 import ./methods { Method }
 import ./numbers
-import ./scores { Criterion, Figure }
+import ./scores { Criterion, Figure, Millionths }
 import ./planner
 import ./shown
 import ./slider { Slider }
@@ -16,7 +16,7 @@ fn score(method: Method) -> Figure { state.contest.score(method, state.bin.unit_
 
 live decimals = shown.decimals_for(state.contest, state.bin.unit_value)
 
-fn written(millionths: i128) -> Text { numbers.to_decimals(millionths, @decimals) }
+fn written(amount: Millionths) -> Text { numbers.to_decimals(amount, @decimals) }
 
 live ranked_scores = Method.all.map(method => score(method)).sorted()
 
@@ -28,7 +28,7 @@ fn bar_percent(points: Figure) -> F64 {
 pub view Comparison() {
   <table
     aria-label="Ways to count this bin"
-    style.--longest-figure="{written(@ranked_scores[2].units).size}"
+    style.--longest-figure="{written(@ranked_scores[2].millionths()).size}"
   >
     <thead>
       <tr>
@@ -105,7 +105,7 @@ view Part(method: Method, criterion: Criterion) {
         <Measure method={method} criterion={criterion}/>
         " " <span class="times">"× {state.weights.get(criterion)}"</span>
       </span>
-      <span class="typed part">{written(@points.units)}</span>
+      <span class="typed part">{written(@points.millionths())}</span>
     </div>
     <div class="bar" style.width="{bar_percent(@points)}%"></div>
   </td>
@@ -146,7 +146,7 @@ view Score(method: Method) {
   <td data-method={method.name}>
     <div class="printed reminder" aria-hidden="true">{method.short_title}</div>
     <div class="line">
-      <span class="typed score">{written(@points.units)}</span>
+      <span class="typed score">{written(@points.millionths())}</span>
     </div>
     <div class="bar" style.width="{bar_percent(@points)}%"></div>
     <div class="outcome">

@@ -2,6 +2,7 @@
 import ./knapsack_proof { is_best_from, is_step, is_table_for, leads, lowest_from, steps_are_best }
 
 // The delay is how much longer an option takes than its bin's quickest, in tenths of a minute.
+// Scores are only added up and compared here, so they can be in any unit.
 pub data Option { delay: Size, score: WideInt }
 
 // Between equal plans, the first bin where they differ gets the option that's later in its list.

@@ -3,7 +3,7 @@ import ./assumptions { Hundredths, Percent, Seconds }
 import ./bin { Dollars, Quantity, UnitValue, WholePercent }
 import ./board { Hours }
 import ./estimates { Pieces, Tenths }
-import ./scores { Figure }
+import ./scores { Figure, Millionths }
 import ./shown { Decimals }
 
 // How a field reads and writes one kind of number. The hint says what it accepts.
@@ -126,11 +126,10 @@ pub fn exact(figure: Figure) -> Text {
   text.with_commas()
 }
 
-// Takes a figure's units, or a sum of them that may be too large to be a figure.
-pub fn to_decimals(millionths: i128, decimals: Decimals) -> Text {
-  nearest = shown.rounded(millionths, decimals)
-  fraction = Int(nearest % 1_000_000 / shown.last_place(decimals))
-  "{nearest / 1_000_000}.{fraction.zero_pad(decimals)}".with_commas()
+pub fn to_decimals(amount: Millionths, decimals: Decimals) -> Text {
+  (nearest, one) = (shown.rounded(amount, decimals), Millionths(1_000_000))
+  fraction = Int(nearest % one / shown.last_place(decimals))
+  "{nearest / one}.{fraction.zero_pad(decimals)}".with_commas()
 }
 
-pub fn two_decimals(millionths: i128) -> Text { to_decimals(millionths, 2) }
+pub fn two_decimals(amount: Millionths) -> Text { to_decimals(amount, 2) }

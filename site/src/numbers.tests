@@ -46,16 +46,17 @@ expect [exact(0), exact(1200.5), exact(2.0809), exact(2.08093), exact(2.080936)]
   == ["0.00", "1,200.50", "2.0809", "2.08093", "2.080936"]
 
 test "a half goes up, and may carry" {
-  expect [0, 4999, 5000, 25_000, 1_005_000, 999_994_999, 999_995_000].map(it => two_decimals(it))
-    == ["0.00", "0.00", "0.01", "0.03", "1.01", "999.99", "1,000.00"]
+  expect [0, 4999, 5000, 25_000, 1_005_000, 999_994_999, 999_995_000].map(
+    it => two_decimals(Millionths(it))
+  ) == ["0.00", "0.00", "0.01", "0.03", "1.01", "999.99", "1,000.00"]
 }
 
 test "any figure is written as its nearest hundredth" (millionths: Size) {
-  expect two_decimals(millionths) == exact(to_hundredth(Figure.units(millionths)))
+  expect two_decimals(Millionths(millionths)) == exact(to_hundredth(Figure.units(millionths)))
 }
 
 test "any figure is written to any number of decimals" (millionths: Size, decimals: Decimals) {
-  text = to_decimals(millionths, decimals)
+  text = to_decimals(Millionths(millionths), decimals)
   expect Figure.read(text.replace(",", "")) == to_places(Figure.units(millionths), decimals)
   expect text.cut('.').1?.size == decimals
 }

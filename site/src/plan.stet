@@ -4,14 +4,18 @@ import ./estimates { Tenths }
 import ./jobs { Job, job_for }
 import ./methods { Method }
 import ./planning { Stop, choose, stops_on, time_in }
-import ./scores { Criterion }
+import ./scores { Criterion, Millionths }
 import ./wording
 
-// Money and scores are in millionths, as a Figure is. Ten of the dearest bins would overflow one.
-pub data Totals { minutes: Tenths = 0, money: i128 = 0, packs: Int = 0, score: i128 = 0 }
+pub data Totals {
+  minutes: Tenths = 0,
+  money: Millionths = 0,
+  packs: Int = 0,
+  score: Millionths = 0,
+}
 
 // What a limit on the hours has done. The spare minutes are below zero if nothing fits.
-pub data Fit { spare: Tenths, rows_changed: Int, extra_money: i128 }
+pub data Fit { spare: Tenths, rows_changed: Int, extra_money: Millionths }
 
 // The jobs are in walking order.
 pub data Plan { jobs: List<Job>, totals: Totals, fit: Fit? }
@@ -52,10 +56,11 @@ fn add_up(stops: [Stop], planned: [Method]) -> Totals {
   var totals = Totals {}
   for at, stop in stops {
     estimate = stop.contest.estimates.get(planned[at])
+    money = stop.contest.measure(planned[at], :money, stop.sheet.bin.unit_value)
     totals.minutes += estimate.minutes
-    totals.money += stop.contest.measure(planned[at], :money, stop.sheet.bin.unit_value).units
+    totals.money += money.millionths()
     totals.packs += estimate.packs_opened
-    totals.score += stop.score(planned[at])
+    totals.score += stop.score(planned[at]).millionths()
   }
 
   totals
@@ -63,9 +68,9 @@ fn add_up(stops: [Stop], planned: [Method]) -> Totals {
 
 spec fn adds_up(totals: Totals, stops: [Stop], planned: [Method], count: Int) -> Bool {
   100_000 * totals.minutes.units == sum_on_sheets(stops, planned, count, :minutes)
-    and totals.money == sum_on_sheets(stops, planned, count, :money)
+    and i128(totals.money) == sum_on_sheets(stops, planned, count, :money)
     and 1_000_000 * totals.packs == sum_on_sheets(stops, planned, count, :packs)
-    and totals.score == sum_on_sheets(stops, planned, count, none)
+    and i128(totals.score) == sum_on_sheets(stops, planned, count, none)
 }
 
 // Adds up a row of the first `count` sheets, or else their scores, in each one's planned column.

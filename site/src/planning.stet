@@ -6,7 +6,7 @@ import ./planning_proof {
   are_options_for, beats, favorites_are_best, is_best_within, is_no_worse, is_shortlist, least_from,
   picks_are_best, time_from,
 }
-import ./scores { Contest, Winners }
+import ./scores { Contest, Figure, Winners }
 import ./walking
 
 // A bin on the crew's walk.
@@ -25,9 +25,7 @@ pub fn time_in(hours: Hours) -> Int { hours.units * 6 }
 
 pub fn Stop.time(self, method: Method) -> Int { @contest.estimates.get(method).minutes.units }
 
-pub fn Stop.score(self, method: Method) -> Int {
-  @contest.score(method, @sheet.bin.unit_value).units
-}
+pub fn Stop.score(self, method: Method) -> Figure { @contest.score(method, @sheet.bin.unit_value) }
 
 pub fn Stop.stamp(self) -> Winners { @contest.winners(@sheet.bin.unit_value) }
 
@@ -70,7 +68,7 @@ fn Stop.options(self, shortlist: [Method]) -> Options {
   Options {
     all: shortlist.map(method => Option {
       delay: @time(method) - @least_time(),
-      score: @score(method),
+      score: @score(method).units,
     }),
   }
 }

@@ -37,7 +37,7 @@ pub spec fn time_from(stops: [Stop], methods: [Method], at: Int) -> Int {
 
 pub spec fn score_from(stops: [Stop], methods: [Method], at: Int) -> Int {
   if at < 0 or at >= stops.size or at >= methods.size { return 0 }
-  stops[at].score(methods[at]) + score_from(stops, methods, at + 1)
+  stops[at].score(methods[at]).units + score_from(stops, methods, at + 1)
 }
 
 pub spec fn least_from(stops: [Stop], at: Int) -> Int {
@@ -112,7 +112,8 @@ spec fn stand_in(stop: Stop, list: [Method], method: Method) -> Int {
 
 pub spec fn are_options_for(stop: Stop, list: [Method], options: Options) -> Bool {
   is_shortlist(stop, list) and options.all.size == list.size and every i, option in options.all {
-    option.delay == stop.time(list[i]) - stop.least_time() and option.score == stop.score(list[i])
+    option.delay == stop.time(list[i]) - stop.least_time()
+      and option.score == stop.score(list[i]).units
   }
 }
 

@@ -37,6 +37,16 @@ pub fn Weights.set(edit self, criterion: Criterion, weight: Weight) {
 // Six places hold thousandths of a piece times tenths of a cent, so nothing here is rounded.
 pub type Figure = Decimal(6)
 
+// A figure, or a sum of them, with the room that an aisle needs. Ten of the dearest bins would
+// overflow a Figure, and a Decimal can't be any wider.
+pub type Millionths = distinct i128
+
+pub fn Figure.millionths(self) -> Millionths {
+  claim i128(result) == @units
+
+  Millionths(@units)
+}
+
 // All that the winner depends on, apart from the unit value.
 pub data Contest { estimates: Estimates, weights: Weights }
 

@@ -1,14 +1,13 @@
 // Rounds points and money to the decimals that are shown. Stamps, ruler marks and plans go by the
-// exact figures. Amounts here are in millionths, as a Figure's units and the crew list's totals
-// are.
+// exact figures.
 import ./bin { UnitValue }
 import ./methods { Method }
-import ./scores { Contest, Criterion }
+import ./scores { Contest, Criterion, Figure, Millionths }
 
 pub type Decimals = Int where 2 <= it <= 6
 
 // What a 1 in the last decimal is worth.
-pub table last_place(decimals: Decimals) -> i128 {
+pub table last_place(decimals: Decimals) -> Millionths {
   2    => 10_000
   3    => 1000
   4    => 100
@@ -16,15 +15,15 @@ pub table last_place(decimals: Decimals) -> i128 {
   else => 1
 }
 
-pub fn rounded(millionths: i128, decimals: Decimals) -> i128 {
-  require millionths >= 0
+pub fn rounded(amount: Millionths, decimals: Decimals) -> Millionths {
+  require amount >= 0
 
   // It has that many decimals, it's never more than half of the last one out, and a half goes up.
   claim result % last_place(decimals) == 0
-  claim -last_place(decimals) < 2 * (result - millionths) <= last_place(decimals)
+  claim -last_place(decimals) < 2 * (result - amount) <= last_place(decimals)
 
   step = last_place(decimals)
-  (millionths + step / 2) / step * step
+  (amount + step / 2) / step * step
 }
 
 // The decimals for a sheet's parts, scores and "points worse".
@@ -49,8 +48,8 @@ spec fn tells_apart(contest: Contest, value: UnitValue, decimals: Decimals) -> B
     every other: Method {
       if contest.winners(value).has(winner) {
         contest.winners(value).has(other)
-          == (rounded(contest.score(other, value).units, decimals)
-            == rounded(contest.score(winner, value).units, decimals))
+          == (rounded(contest.score(other, value).millionths(), decimals)
+            == rounded(contest.score(winner, value).millionths(), decimals))
       }
     }
   }
@@ -62,12 +61,12 @@ pub fn points_worse(
   method: Method,
   value: UnitValue,
   decimals: Decimals,
-) -> i128 {
+) -> Millionths {
   claim every winner: Method {
     if contest.winners(value).has(winner) {
       result
-        == rounded(contest.score(method, value).units, decimals)
-          - rounded(contest.score(winner, value).units, decimals)
+        == rounded(contest.score(method, value).millionths(), decimals)
+          - rounded(contest.score(winner, value).millionths(), decimals)
     }
   }
 
@@ -78,7 +77,8 @@ pub fn points_worse(
   claim rounded(result, decimals) == result
 
   lowest = contest.scores(value).lowest()
-  rounded(contest.score(method, value).units, decimals) - rounded(lowest.units, decimals)
+  rounded(contest.score(method, value).millionths(), decimals)
+    - rounded(lowest.millionths(), decimals)
 }
 
 // No column looks as good as one that's stamped, unless it's stamped too.
@@ -95,21 +95,22 @@ pub proof fn shown_parts_add_up(
   value: UnitValue,
   decimals: Decimals,
 ) {
-  claim rounded(contest.score(method, value).units, decimals)
-    == Criterion.all.sum(it => rounded(contest.part(method, it, value).units, decimals))
+  claim rounded(contest.score(method, value).millionths(), decimals)
+    == Criterion.all.sum(it => rounded(contest.part(method, it, value).millionths(), decimals))
 
   // The other two parts are whole numbers of tenths.
   spec cost = contest.estimates.get(method)
   spec minutes = cost.minutes.units * contest.weights.minutes
-  spec money = contest.part(method, :money, value).units
+  spec money = contest.part(method, :money, value)
   spec packs = 10 * cost.packs_opened * contest.weights.packs
   tenths_need_no_rounding(minutes, 0, decimals)
   tenths_need_no_rounding(packs, 0, decimals)
   tenths_need_no_rounding(minutes + packs, money, decimals)
 }
 
-type Millionths = Int where it >= 0
+proof fn tenths_need_no_rounding(tenths: Size, rest: Figure, decimals: Decimals) {
+  spec whole = Millionths(100_000 * tenths)
 
-proof fn tenths_need_no_rounding(tenths: Size, rest: Millionths, decimals: Decimals) {
-  claim rounded(100_000 * tenths + rest, decimals) == 100_000 * tenths + rounded(rest, decimals)
+  require rest >= 0
+  claim rounded(whole + rest.millionths(), decimals) == whole + rounded(rest.millionths(), decimals)
 }

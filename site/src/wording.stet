@@ -88,7 +88,7 @@ pub fn changes(fit: Fit) -> Text {
   if fit.rows_changed == 0 { return "Every bin keeps its stamp." }
 
   rows = fit.rows_changed.with_noun("row differs from its stamp", "rows differ from their stamps")
-  direction = if fit.extra_money < 0 { "less" } else { "more" }
-  amount = numbers.two_decimals(fit.extra_money.abs())
-  "{rows}, with ${amount} {direction} at risk than with no limit."
+  extra = fit.extra_money
+  (size, direction) = if extra < 0 { (-extra, "less") } else { (extra, "more") }
+  "{rows}, with ${numbers.two_decimals(size)} {direction} at risk than with no limit."
 }

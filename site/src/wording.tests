@@ -1,5 +1,6 @@
 import ./assumptions { Assumptions }
 import ./methods { Method }
+import ./scores { Millionths }
 
 // Returns the number that follows these words, or 0 if the orders have no such step.
 fn number_after(orders: Str, words: Str) -> Int {
@@ -26,7 +27,7 @@ test "a change is rounded by its size, and keeps its direction" {
     (4999, "$0.00 more"),
     (-4999, "$0.00 less"),
   ] {
-    expect changes(Fit { spare: 0, rows_changed: 2, extra_money })
+    expect changes(Fit { spare: 0, rows_changed: 2, extra_money: Millionths(extra_money) })
       == "2 rows differ from their stamps, with {words} at risk than with no limit."
   }
 }
