@@ -1,7 +1,7 @@
 // The ruler of unit values. It's also a slider for trying them.
 import ./bin { UnitValue }
 import ./numbers
-import ./scale { Stretch }
+import ./ruler_layout { Stretch }
 import ./slider { Slider }
 import ./state
 import ./wording
@@ -9,11 +9,11 @@ import ./wording
 const last_step = 1400
 const steps_per_percent = F64(last_step) / 100.0
 
-live stretches = scale.lay_out(state.bands)
-live cursor = scale.position(state.bin.unit_value)
+live stretches = ruler_layout.lay_out(state.bands)
+live cursor = ruler_layout.position(state.bin.unit_value)
 
 fn slide_to(step: Int) {
-  state.try_value(scale.value_under(F64(step) / steps_per_percent, @stretches))
+  state.try_value(ruler_layout.value_under(F64(step) / steps_per_percent, @stretches))
 }
 
 fn step_at(percent: F64) -> Int {
@@ -66,12 +66,12 @@ view Heading() {
   </header>
 }
 
-// There are two marks at most (mark_count.stet). The first flag flies higher, to clear the second.
+// There are two marks at most (ruler_layout_proof.stet). The first flag flies higher, to clear the second.
 view Marks() {
   live marked = @stretches.filter(stretch => stretch.has_mark)
 
   for i, stretch in @marked key i {
-    <div class="mark" class.tall={i == 0} style.left="{scale.position(stretch.left)}%">
+    <div class="mark" class.tall={i == 0} style.left="{ruler_layout.position(stretch.left)}%">
       <span>{wording.mark(stretch.band)}</span>
     </div>
   }
@@ -82,11 +82,11 @@ view Marks() {
 
 view Ticks() {
   <div aria-hidden="true">
-    for tick in scale.ticks() {
+    for tick in ruler_layout.ticks() {
       <div
         class="tick"
         class.numbered={tick.is_numbered}
-        style.left="{scale.position(tick.value)}%"
+        style.left="{ruler_layout.position(tick.value)}%"
       >
         if tick.is_numbered { <span>{wording.tick(tick.value)}</span> }
       </div>
@@ -96,9 +96,13 @@ view Ticks() {
 
 // A tie has a stripe for each of its methods.
 view Band(stretch: Stretch) {
-  live left = scale.position(stretch.left)
+  live left = ruler_layout.position(stretch.left)
 
-  <div class="band" style.left="{@left}%" style.width="{scale.position(stretch.right) - @left}%">
+  <div
+    class="band"
+    style.left="{@left}%"
+    style.width="{ruler_layout.position(stretch.right) - @left}%"
+  >
     for method in stretch.band.winners.methods() {
       <div class="stripe" data-method={method.name}></div>
     }
@@ -119,8 +123,8 @@ view ValueSlider() {
     on.slide={slide_to(value)}
     on.keydown={
       next = match event.key {
-        "ArrowRight" | "ArrowUp" => scale.stop_above(state.bin.unit_value, state.bands)
-        "ArrowLeft" | "ArrowDown" => scale.stop_below(state.bin.unit_value, state.bands)
+        "ArrowRight" | "ArrowUp" => ruler_layout.stop_above(state.bin.unit_value, state.bands)
+        "ArrowLeft" | "ArrowDown" => ruler_layout.stop_below(state.bin.unit_value, state.bands)
         else => return
       }
       event.prevent_default()

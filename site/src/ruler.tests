@@ -103,7 +103,7 @@ test "the bands and the cursor are drawn to scale" {
 // Types each end of each band, and compares the stamps with the band's name, stripes and flag. The
 // places come from `lay_out`, which is proved.
 fn expect_true_ruler(tab: BrowserTab, board: Board) {
-  laid_out = scale.lay_out(find_bands(board.contest(board.sheets[0].bin)))
+  laid_out = ruler_layout.lay_out(find_bands(board.contest(board.sheets[0].bin)))
   wood = tab.bounding_box(css(".wood"))
   (names, boxes) = (tab.texts(css(".band")), tab.bounding_boxes(css(".band")))
   expect names.size == laid_out.size

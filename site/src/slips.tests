@@ -18,21 +18,21 @@ fn weights_on(tab: BrowserTab) -> List<Text> { tab.texts(css(".weight b")) }
 
 fn scrolled_by(tab: BrowserTab) -> F64 { -tab.bounding_box(css("html")).y }
 
-test "a swipe up from a weight's scale only scrolls, and a tap there sets the weight" {
+test "a swipe up from a weight's slider only scrolls, and a tap there sets the weight" {
   set_time_limit(120s)
   (width, height) = each((768, 1024), (390, 844))
   tab = open_touch_screen(width, height)
-  scale = "Weight of money at risk"
-  tab.finger_down(scale, 9.0, 12.0)
+  slider = "Weight of money at risk"
+  tab.finger_down(slider, 9.0, 12.0)
   before = scrolled_by(tab)
-  tab.finger_move(scale, 9.0, -238.0)
+  tab.finger_move(slider, 9.0, -238.0)
   tab.finger_up()
   expect becomes_true(1s, () => scrolled_by(tab) > before)
   expect weights_on(tab) == ["4", "5", "2"] and totals_on(tab) == first_totals
   tab.reload()
   expect weights_on(tab) == ["4", "5", "2"] and totals_on(tab) == first_totals
 
-  tab.finger_down(scale, 9.0, 12.0)
+  tab.finger_down(slider, 9.0, 12.0)
   tab.finger_up()
   expect weights_on(tab) == ["4", "0", "2"] and totals_on(tab) == ["32.1", "$61.16", "0", "128.40"]
 }
@@ -75,19 +75,19 @@ test "a swipe that scrolls changes nothing at any moment, on any slider and at a
 test "a sideways drag moves a weight as it goes, and the arrow keys still work after a swipe" {
   set_time_limit(120s)
   tab = open_touch_screen(768, 1024)
-  scale = "Weight of packs opened"
-  width = tab.bounding_box(scale).width
-  tab.finger_down(scale, 0.2 * width, 12.0)
-  tab.finger_move(scale, 0.7 * width, 30.0)
+  slider = "Weight of packs opened"
+  width = tab.bounding_box(slider).width
+  tab.finger_down(slider, 0.2 * width, 12.0)
+  tab.finger_move(slider, 0.7 * width, 30.0)
   expect weights_on(tab) == ["4", "5", "7"]
-  tab.finger_move(scale, 0.9 * width, -100.0)
+  tab.finger_move(slider, 0.9 * width, -100.0)
   tab.finger_up()
   expect weights_on(tab) == ["4", "5", "9"]
 
-  tab.finger_down(scale, 9.0, 12.0)
-  tab.finger_move(scale, 9.0, -100.0)
+  tab.finger_down(slider, 9.0, 12.0)
+  tab.finger_move(slider, 9.0, -100.0)
   tab.finger_up()
-  tab.press_in(scale, "left")
+  tab.press_in(slider, "left")
   expect weights_on(tab) == ["4", "5", "8"]
 }
 

@@ -2,7 +2,7 @@
 import ./bands { Band, find_bands, meet_at_a_mark, tells_the_truth }
 import ./bin { UnitValue }
 import ./methods { Method }
-import ./scale { lay_out }
+import ./ruler_layout { lay_out }
 import ./scores { Contest }
 
 // The flags fly at two heights, so a third could hide one of the others.
