@@ -20,7 +20,7 @@ fn matching(sheets: [Sheet], query: Str) -> List<Sheet> {
 
 pub view BinFinder() {
   var query = ""
-  live matches = matching(state.clipboard.sheets, @query)
+  live matches = matching(state.board.sheets, @query)
 
   <combobox.Combobox
     class="typed finder"

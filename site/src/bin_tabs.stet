@@ -9,8 +9,8 @@ fn remove_open_sheet() {
   undo_offer.show(news, state.remove_open_sheet(), 10s)
 }
 
-live labels = Map.of(state.clipboard.sheets, sheet => (sheet.id, sheet.bin.label()))
-live ids = state.clipboard.sheets.map(sheet => sheet.id)
+live labels = Map.of(state.board.sheets, sheet => (sheet.id, sheet.bin.label()))
+live ids = state.board.sheets.map(sheet => sheet.id)
 live open_id = state.sheet.id
 
 pub view BinTabs() {

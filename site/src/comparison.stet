@@ -3,7 +3,7 @@ import ./methods { Method }
 import ./numbers
 import ./scores { Criterion, Figure, Millionths }
 import ./planner
-import ./shown
+import ./rounding
 import ./slider { Slider }
 import ./state
 import ./wording
@@ -14,7 +14,7 @@ fn part(method: Method, criterion: Criterion) -> Figure {
 
 fn score(method: Method) -> Figure { state.contest.score(method, state.bin.unit_value) }
 
-live decimals = shown.decimals_for(state.contest, state.bin.unit_value)
+live decimals = rounding.decimals_for(state.contest, state.bin.unit_value)
 
 fn written(amount: Millionths) -> Text { numbers.to_decimals(amount, @decimals) }
 
@@ -73,7 +73,7 @@ view CrewOrders() {
   live job = planner.latest.jobs.first_where(it => it.id == state.sheet.id)
 
   if @job is some(job) and job.differs_from_stamp {
-    <p class="instead" class.screen-only={planner.is_outdated} data-method={job.sole_winner?.name}>
+    <p class="instead" class.screen-only={planner.is_outdated} data-method={job.sole_choice?.name}>
       "To fit the hours, the crew is told instead: " <b class="printed">{job.method}</b>
     </p>
   }
@@ -141,7 +141,7 @@ view LongFigure(text: Str) {
 
 view Score(method: Method) {
   live points = score(method)
-  live points_worse = shown.points_worse(state.contest, method, state.bin.unit_value, @decimals)
+  live points_worse = rounding.points_worse(state.contest, method, state.bin.unit_value, @decimals)
 
   <td data-method={method.name}>
     <div class="printed reminder" aria-hidden="true">{method.short_title}</div>

@@ -1,4 +1,4 @@
-// The last sheet, which tells the crew how to count every bin on the clipboard.
+// The last sheet, which tells the crew how to count every bin on the board.
 import icons { Icon }
 import extra/data_table
 import ./jobs { Job }
@@ -61,7 +61,7 @@ view Cell(job: Job, field: Text) {
       <small class="stock">{job.stock}</small>
     </div>
     "method" => <div>
-      <span class="printed method" data-method={job.sole_winner?.name}>{job.method}</span>
+      <span class="printed method" data-method={job.sole_choice?.name}>{job.method}</span>
       if job.differs_from_stamp { <small class="to-fit">"To fit the hours"</small> }
     </div>
     "steps" => <span class="steps">{job.steps}</span>

@@ -15,7 +15,7 @@ pub data Job {
   item: Text,
   stock: Text,
   method: Text,
-  sole_winner: Method?,
+  sole_choice: Method?,
   steps: Text,
   differs_from_stamp: Bool,
 }
@@ -30,19 +30,19 @@ pub fn job_for(place: Int, stop: Stop, planned: Method, assumptions: Assumptions
   // A bin that keeps its stamp is only given a single method if it beats both of the others.
   claim if not result.differs_from_stamp {
     every method: Method {
-      (result.sole_winner == method)
+      (result.sole_choice == method)
         == every other: Method { other == method or stop.score(method) < stop.score(other) }
     }
   }
 
   bin = stop.sheet.bin
-  winners = stop.choices(planned)
+  choices = stop.choices(planned)
 
   // Tied methods may come to the very same work, which then needs saying only once.
-  var choices = List<Text>()
-  for method in winners.methods() {
+  var instructions = List<Text>()
+  for method in choices.methods() {
     steps = wording.instructions(method.work(bin, assumptions))
-    if not choices.has(steps) { choices.push(steps) }
+    if not instructions.has(steps) { instructions.push(steps) }
   }
 
   Job {
@@ -51,9 +51,9 @@ pub fn job_for(place: Int, stop: Stop, planned: Method, assumptions: Assumptions
     location: bin.location.trim(),
     item: bin.title(),
     stock: "About {bin.quantity.with_commas()} at {numbers.price(bin.unit_value)}",
-    method: wording.verdict(winners),
-    sole_winner: winners.sole(),
-    steps: choices.join(" Or: "),
-    differs_from_stamp: winners != stop.stamp(),
+    method: wording.verdict(choices),
+    sole_choice: choices.sole(),
+    steps: instructions.join(" Or: "),
+    differs_from_stamp: choices != stop.stamp(),
   }
 }

@@ -4,7 +4,7 @@ import ./bin { Dollars, Quantity, UnitValue, WholePercent }
 import ./board { Hours }
 import ./estimates { Pieces, Tenths }
 import ./scores { Figure, Millionths }
-import ./shown { Decimals }
+import ./rounding { Decimals }
 
 // How a field reads and writes one kind of number. The hint says what it accepts.
 pub data Format<T> { read: fn(Str) -> T?, write: fn(T) -> Text, hint: Text }
@@ -127,8 +127,8 @@ pub fn exact(figure: Figure) -> Text {
 }
 
 pub fn to_decimals(amount: Millionths, decimals: Decimals) -> Text {
-  (nearest, one) = (shown.rounded(amount, decimals), Millionths(1_000_000))
-  fraction = Int(nearest % one / shown.last_place(decimals))
+  (nearest, one) = (rounding.rounded(amount, decimals), Millionths(1_000_000))
+  fraction = Int(nearest % one / rounding.last_place(decimals))
   "{nearest / one}.{fraction.zero_pad(decimals)}".with_commas()
 }
 

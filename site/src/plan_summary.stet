@@ -14,7 +14,7 @@ pub view PlanSummary() {
       <NumberField
         label="Hours available"
         blank="no limit"
-        number={state.clipboard.hours}
+        number={state.board.hours}
         format={numbers.hours()}
         on.enter={state.set_hours(value)}
       />

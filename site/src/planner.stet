@@ -7,21 +7,19 @@ import ./state
 // At the worst, this many bins take about one frame to plan.
 const most_planned_at_once = 20
 
-var planned_board = state.clipboard
-pub var latest = Plan(state.clipboard)
+var planned_board = state.board
+pub var latest = Plan(state.board)
 
-pub live is_outdated = @planned_board != state.clipboard
+pub live is_outdated = @planned_board != state.board
 
 pub fn catch_up() {
-  if @is_outdated {
-    (@planned_board, @latest) = (state.clipboard, Plan(state.clipboard))
-  }
+  if @is_outdated { (@planned_board, @latest) = (state.board, Plan(state.board)) }
 }
 
 task follow_changes {
-  restart on state.clipboard
+  restart on state.board
 
-  board = state.clipboard
+  board = state.board
   if @is_outdated and board.sheets.size > most_planned_at_once {
     // Another key may be on its way.
     await sleep(100ms)

@@ -130,7 +130,8 @@ fn best_within(stops: [Stop], spare: Size) -> List<Method> {
   planned
 }
 
-// The crew may take the planned method, or any other that scores the same and is no slower.
+// The crew may take the planned method, or any other that scores the same and is no slower. They're
+// the winners of the plan, and under a limit may not be the ones that are stamped.
 pub fn Stop.choices(self, planned: Method) -> Winners {
   claim every method: Method {
     result.has(method) == (@score(method) == @score(planned) and @time(method) <= @time(planned))

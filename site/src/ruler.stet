@@ -66,7 +66,8 @@ view Heading() {
   </header>
 }
 
-// There are two marks at most (ruler_layout_proof.stet). The first flag flies higher, to clear the second.
+// There are two marks at most (ruler_layout_proof.stet). The first flag flies higher, to clear the
+// second.
 view Marks() {
   live marked = @stretches.filter(stretch => stretch.has_mark)
 

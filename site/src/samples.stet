@@ -1,4 +1,4 @@
-// The bins that a new clipboard comes with.
+// The bins that a new board comes with.
 import ./bin { Bin }
 
 pub const washers = Bin {

@@ -27,15 +27,15 @@ var history = History()
 pub live is_unreadable =
   @saved.is_unreadable or (@saved.found is none and @saved_earlier.is_unreadable)
 
-pub live clipboard = @saved.value
-pub live weights = @clipboard.weights
-pub live assumptions = @clipboard.assumptions
-pub live sheet = @clipboard.sheet_or_first(@open_id.value)
+pub live board = @saved.value
+pub live weights = @board.weights
+pub live assumptions = @board.assumptions
+pub live sheet = @board.sheet_or_first(@open_id.value)
 pub live written_bin = @sheet.bin
 pub live bin = Bin { ..@written_bin, unit_value: @tried_value else @written_bin.unit_value }
 pub live is_trying = @bin.unit_value != @written_bin.unit_value
 
-pub live contest = @clipboard.contest(@written_bin)
+pub live contest = @board.contest(@written_bin)
 pub live winners = @contest.winners(@bin.unit_value)
 pub live bands = find_bands(@contest)
 
@@ -86,7 +86,7 @@ pub fn add_sheet() {
 pub fn remove_open_sheet() -> Int {
   removed = @sheet
   @saved.change(it => it.remove(removed.id))
-  neighbor = @clipboard.sheets.last_where(other => other.id < removed.id) else @clipboard.sheets[0]
+  neighbor = @board.sheets.last_where(other => other.id < removed.id) else @board.sheets[0]
   open(neighbor.id)
   @history.add(:removal, [:removed(removed)])
 }

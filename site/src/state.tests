@@ -102,9 +102,9 @@ test "what the second version saved opens with no locations and no limit" {
 }
 
 test "a board that an earlier build saved is carried on from" {
-  board = board_with(Bin { ..washers, name: "Pins" }, Weights {}, Assumptions { sample_size: 7 })
+  earlier = board_with(Bin { ..washers, name: "Pins" }, Weights {}, Assumptions { sample_size: 7 })
   tab = open_tab("/")
-  tab.store(:local, "board", json.encode(board))
+  tab.store(:local, "board", json.encode(earlier))
   tab.reload()
   tab.type("Pack size", "30")
   tab.reload()

@@ -112,5 +112,6 @@ proof fn tenths_need_no_rounding(tenths: Size, rest: Figure, decimals: Decimals)
   spec whole = Millionths(100_000 * tenths)
 
   require rest >= 0
+
   claim rounded(whole + rest.millionths(), decimals) == whole + rounded(rest.millionths(), decimals)
 }
