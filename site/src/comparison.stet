@@ -1,9 +1,9 @@
 // The three columns, with a weight at the start of each row and the stamp at the foot.
+import ./live_plan
 import ./methods { Method }
 import ./numbers
-import ./scores { Criterion, Figure, Millionths }
-import ./planner
 import ./rounding
+import ./scores { Criterion, Figure, Millionths }
 import ./slider { Slider }
 import ./state
 import ./wording
@@ -70,10 +70,14 @@ pub view Comparison() {
 }
 
 view CrewOrders() {
-  live job = planner.latest.jobs.first_where(it => it.id == state.sheet.id)
+  live job = live_plan.latest.jobs.first_where(it => it.id == state.sheet.id)
 
   if @job is some(job) and job.differs_from_stamp {
-    <p class="instead" class.screen-only={planner.is_outdated} data-method={job.sole_choice?.name}>
+    <p
+      class="instead"
+      class.screen-only={live_plan.is_outdated}
+      data-method={job.sole_choice?.name}
+    >
       "To fit the hours, the crew is told instead: " <b class="printed">{job.method}</b>
     </p>
   }

@@ -2,16 +2,16 @@
 import icons { Icon }
 import extra/data_table
 import ./jobs { Job }
+import ./live_plan
 import ./plan_summary { PlanSummary }
-import ./planner
 import ./state
 
 // The page can't redraw while a handler is printing it, so it has to be ready beforehand.
 pub fn print_sheets() {
-  claim before Window.print() { state.stop_trying() called and planner.catch_up() called }
+  claim before Window.print() { state.stop_trying() called and live_plan.catch_up() called }
 
   state.stop_trying()
-  planner.catch_up()
+  live_plan.catch_up()
   await next_draw()
   Window.print()
 }
@@ -30,12 +30,12 @@ pub view CrewList() {
     data_table.column("steps", "Work to expect", sortable: false),
     data_table.column("counted", "Counted", sortable: false, has_data: false),
   ]
-  live table = data_table.table(planner.latest.jobs, job => "{job.id}", @columns, is_paged: false)
+  live table = data_table.table(live_plan.latest.jobs, job => "{job.id}", @columns, is_paged: false)
 
-  <section class="paper crew" class.outdated={planner.is_outdated} aria-label="Crew list">
+  <section class="paper crew" class.outdated={live_plan.is_outdated} aria-label="Crew list">
     <header class="heading">
       <h2>"Crew list"</h2>
-      if planner.is_outdated { <p class="note updating">"Updating the plan…"</p> }
+      if live_plan.is_outdated { <p class="note updating">"Updating the plan…"</p> }
       <button class="small screen-only" on.click={await print_sheets()}>
         <Icon name={icons.printer}/>"Print the sheets"
       </button>

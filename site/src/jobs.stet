@@ -1,9 +1,9 @@
 // What the crew is told to do with one bin.
 import fields
 import ./assumptions { Assumptions }
+import ./choosing_methods { Stop }
 import ./methods { Method }
 import ./numbers
-import ./planning { Stop }
 import ./wording
 
 // `stop` is the bin's place in walking order, by which its location is sorted. The table would

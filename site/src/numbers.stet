@@ -3,8 +3,8 @@ import ./assumptions { Hundredths, Percent, Seconds }
 import ./bin { Dollars, Quantity, UnitValue, WholePercent }
 import ./board { Hours }
 import ./estimates { Pieces, Tenths }
-import ./scores { Figure, Millionths }
 import ./rounding { Decimals }
+import ./scores { Figure, Millionths }
 
 // How a field reads and writes one kind of number. The hint says what it accepts.
 pub data Format<T> { read: fn(Str) -> T?, write: fn(T) -> Text, hint: Text }

@@ -1,9 +1,10 @@
-// All that the crew list shows: a job for each bin, and what they add up to.
+// All that the crew list shows: a job for each bin, and what they add up to. The methods come from
+// choosing_methods.stet, and live_plan.stet keeps the plan on the page up to date.
 import ./board { Board }
+import ./choosing_methods { Stop, choose, stops_on, time_in }
 import ./estimates { Tenths }
 import ./jobs { Job, job_for }
 import ./methods { Method }
-import ./planning { Stop, choose, stops_on, time_in }
 import ./scores { Criterion, Millionths }
 import ./wording
 

@@ -1,11 +1,11 @@
 // The boxes above the crew list, with the hours available and what the whole count comes to.
+import ./live_plan
 import ./number_field { NumberField }
 import ./numbers
-import ./planner
 import ./state
 import ./wording
 
-live totals = planner.latest.totals
+live totals = live_plan.latest.totals
 
 pub view PlanSummary() {
   <div class="totals">
@@ -27,7 +27,7 @@ pub view PlanSummary() {
     <Total title="Total score" figure={numbers.two_decimals(@totals.score)}/>
   </div>
   <div class="fit" role="status">
-    if planner.latest.fit is some(fit) {
+    if live_plan.latest.fit is some(fit) {
       <strong class="printed margin" class.short={fit.spare < 0}>{wording.margin(fit)}</strong>
       if fit.spare < 0 {
         <span>"No plan fits the hours, so this one takes the least time possible."</span>

@@ -6,9 +6,9 @@ import ./helpers {
   figures_in, board_of, board_with, open_board, stamped, to_hundredth, to_places, decimals_needed,
   totals_on,
 }
+import ./methods
 import ./samples { washers }
 import ./scores { Figure, Weights }
-import ./methods
 
 with test_tabs
 

@@ -1,9 +1,9 @@
 // Says what the best plan is, and proves that the search's picks make one. Nothing here runs.
 import ./board { Hours }
+import ./choosing_methods { Stop, choose }
 import ./knapsack { Options }
 import ./knapsack_proof { is_best_from, lowest_from }
 import ./methods { Method }
-import ./planning { Stop, choose }
 
 // The plan fits, or else is no slower than the other. And it beats the other, if that fits or is
 // as quick.

@@ -1,11 +1,11 @@
 // Gives each bin one method, so that the whole count fits the crew's hours.
 import ./board { Board, Hours, Sheet }
-import ./knapsack { Option, Options }
-import ./methods { Method }
-import ./planning_proof {
+import ./choosing_methods_proof {
   are_options_for, beats, favorites_are_best, is_best_within, is_no_worse, is_shortlist, least_from,
   picks_are_best, time_from,
 }
+import ./knapsack { Option, Options }
+import ./methods { Method }
 import ./scores { Contest, Figure, Winners }
 import ./walking
 
