@@ -2,7 +2,7 @@ import test_tabs { css, open_tab, role }
 import ./assumptions { Assumptions }
 import ./bands { find_bands }
 import ./bin { Bin }
-import ./helpers { board_with, figures_in, open_board }
+import ./helpers { board_of, figures_in, open_board, samples_with }
 import ./scores { Weights }
 
 with test_tabs
@@ -66,7 +66,7 @@ test "typing any price in the rule gives the winner beside it" (
   assumptions: Assumptions,
 ) {
   set_time_limit(120s)
-  board = board_with(bin, weights, assumptions)
+  board = board_of(samples_with(bin), weights, assumptions)
   tab = open_board(board)
 
   (ways, ranges) = (tab.texts(css(".way")), tab.texts(css(".range")))

@@ -1,8 +1,7 @@
 import test_tabs { css, open_tab, wait }
 import ./assumptions { Assumptions }
 import ./bin { Bin }
-import ./helpers { board_with, open_board }
-import ./scores { Weights }
+import ./helpers { board_of, open_board, samples_with }
 
 with test_tabs
 
@@ -45,7 +44,7 @@ test "every field shows its longest number in full, at any width" {
     pack_error: 99.99,
   }
 
-  tab = open_board(board_with(bin, Weights {}, rates))
+  tab = open_board(board_of(samples_with(bin), assumptions: rates))
 
   // These include the narrowest window for each layout.
   for width in [320, 390, 801, 1025, 1200, 1280, 1366] {

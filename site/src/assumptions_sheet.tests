@@ -1,7 +1,6 @@
 import test_tabs { css, open_tab, role }
-import ./helpers { board_with, open_board }
-import ./samples { washers }
-import ./scores { Weights }
+import ./helpers { board_of, open_board }
+import ./samples
 
 with test_tabs
 
@@ -72,7 +71,7 @@ test "Undo brings back each assumption, except those that either tab has changed
 ) {
   set_time_limit(120s)
   if hers == Assumptions {} { return }
-  (tab, other_tab) = (open_board(board_with(washers, Weights {}, hers)), open_tab("/"))
+  (tab, other_tab) = (open_board(board_of(samples.all, assumptions: hers)), open_tab("/"))
   before = labels.map(label => tab.value(label))
   tab.click("Restore defaults")
   defaults = labels.map(label => tab.value(label))

@@ -2,6 +2,7 @@ import random
 import ./assumptions { Assumptions, Hundredths }
 import ./bin { Bin }
 import ./estimates { Estimate, Estimates, Tenths }
+import ./helpers { board_of }
 import ./samples { washers }
 import ./scores { Weights }
 
@@ -57,17 +58,12 @@ test "the samples and any other bin get the plan that trying them all finds" (
   assumptions: Assumptions?,
   hours: Hours,
 ) {
-  var board = Board()
-  board.set_bin(4, bin)
-  board.weights = weights
-  board.assumptions = assumptions else Assumptions {}
+  board = board_of(samples.all[..4] + [bin], weights, assumptions else Assumptions {})
   expect choose(stops_on(board), hours) == try_every_plan(stops_on(board), hours)
 }
 
 test "a tie offers only the methods that are no slower than the planned one" {
-  var board = Board()
-  board.weights = Weights { minutes: 0, money: 0, packs: 0 }
-  stop = stops_on(board)[0]
+  stop = stops_on(board_of([washers], Weights { minutes: 0, money: 0, packs: 0 }))[0]
   expect stop.choices(:count) == stop.stamp()
   expect stop.choices(:weigh) == Winners { weigh: true, trust: true }
   expect stop.choices(:trust) == Winners { trust: true }

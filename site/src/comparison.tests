@@ -3,7 +3,7 @@ import ./assumptions { Assumptions }
 import ./bin { Bin }
 import ./estimates { Estimates }
 import ./helpers {
-  board_with, figures_in, open_board, stamped, to_places, decimals_needed, totals_on,
+  board_of, decimals_needed, figures_in, open_board, samples_with, stamped, to_places, totals_on,
 }
 import ./samples { washers }
 import ./scores { Weights }
@@ -153,7 +153,7 @@ test "a tie gets the decimals that tell it from a close loser" {
 // The exact scores are 0.00024, 0.00081 and 0.00204.
 test "scores that would all round to 0.00 are told apart, and aren't a tie" {
   bin = Bin { ..washers, quantity: 120, unit_value: 0.001 }
-  tab = open_board(board_with(bin, Weights { minutes: 0, money: 1, packs: 0 }, Assumptions {}))
+  tab = open_board(board_of(samples_with(bin), Weights { minutes: 0, money: 1, packs: 0 }))
   expect tab.texts(css(".score")) == ["0.000", "0.001", "0.002"] and stamped(tab) == [:count]
   expect tab.texts(css(".outcome"))
     == ["Count this way", "0.001 points worse", "0.002 points worse"]
@@ -193,7 +193,7 @@ test "the parts on screen add up to the scores on screen, and the lowest are sta
   tab.type("Weight of packs opened", "{weights.packs}")
 
   totals = tab.texts(css(".score")).map(text => read_figure(text))
-  typed = board_with(bin, weights, Assumptions {}).contest(bin)
+  typed = board_of(samples_with(bin), weights).contest(bin)
   exact = Method.all.map(method => typed.score(method, bin.unit_value))
   for i, method in Method.all {
     expect totals[i] == to_places(exact[i], decimals_needed(exact))
@@ -216,14 +216,14 @@ test "all nine workings show the right figures, and multiply out to their parts"
   weights: Weights,
   assumptions: Assumptions,
 ) {
-  tab = open_board(board_with(bin, weights, assumptions))
+  tab = open_board(board_of(samples_with(bin), weights, assumptions))
   workings = tab.texts(css(".working")).map(text => figures_in(text))
   parts = tab.texts(css(".part")).map(text => read_figure(text))
   totals = tab.texts(css(".score")).map(text => read_figure(text))
   outcomes = tab.texts(css(".outcome"))
   best = totals.min() else panic("there are no scores")
 
-  contest = board_with(bin, weights, assumptions).contest(bin)
+  contest = board_of(samples_with(bin), weights, assumptions).contest(bin)
   places = decimals_needed(Method.all.map(method => contest.score(method, bin.unit_value)))
   expect tab.texts(css(".part, .score")).all(text => text.cut('.').1?.size == places)
 

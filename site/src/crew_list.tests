@@ -1,7 +1,8 @@
 import test_tabs { css, open_tab, role }
 import ./assumptions { Assumptions, Percent, Seconds }
 import ./bin { Bin }
-import ./helpers { board_with, open_board, stamped }
+import ./helpers { board_of, open_board, stamped }
+import ./samples
 import ./scores { Weights }
 import ./walking
 
@@ -73,9 +74,7 @@ test "after the assumptions change, each row agrees with the stamp on that bin's
   pack_error: Percent,
 ) {
   set_time_limit(120s)
-  var board = board_with(first, weights, assumptions)
-  board.set_bin(1, second)
-  for id in [3, 4] { board.remove(id) }
+  board = board_of([first, second, samples.all[2]], weights, assumptions)
   tab = open_board(board)
   tab.type(role(:field, "Time to count a piece"), "{seconds_per_piece}")
   tab.type(role(:field, "Error in a pack's label"), "{pack_error}")
@@ -83,7 +82,8 @@ test "after the assumptions change, each row agrees with the stamp on that bin's
   (orders, steps) = (tab.texts(css(".crew .method")), tab.texts(css(".crew .steps")))
   expect orders.size == 3
   for row, order in orders {
-    tab.click(css("[role=tab]:nth-child({walking.in_order(board.sheets)[row].id + 1})"))
+    place = board.sheets.find(walking.in_order(board.sheets)[row]) else panic("it's on the board")
+    tab.click(css("[role=tab]:nth-child({place + 1})"))
     winners = stamped(tab)
     titles = winners.map(method => method.title).join(" or ")
     expect order == if winners.size > 1 { "Tie: {titles.lower_ascii()}" } else { titles }

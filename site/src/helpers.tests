@@ -1,20 +1,28 @@
-// What the page tests share.
+// What the tests share.
 import json
 import test_tabs { BrowserTab, css, open_tab }
 import ./assumptions { Assumptions }
 import ./bin { Bin, Dollars }
-import ./board { Board }
+import ./board { Board, Hours }
 import ./methods { Method }
+import ./samples
 import ./scores { Figure, Weights }
 
-// The sample board, with this bin on its first sheet.
-pub fn board_with(bin: Bin, weights: Weights, assumptions: Assumptions) -> Board {
+// A board with just these bins.
+pub fn board_of(
+  bins: [Bin],
+  weights: Weights = Weights {},
+  assumptions: Assumptions = Assumptions {},
+  hours: Hours? = none,
+) -> Board {
   var board = Board()
-  board.set_bin(0, bin)
-  board.weights = weights
-  board.assumptions = assumptions
+  board.replace_all(bins)
+  (board.weights, board.assumptions, board.hours) = (weights, assumptions, hours)
   board
 }
+
+// The samples, with this bin in place of the first, which is the one that opens.
+pub fn samples_with(bin: Bin) -> List<Bin> { [bin] + samples.all[1..] }
 
 // Opens the page on a saved board, which is much quicker than typing it in.
 pub fn open_board(board: Board) -> BrowserTab {
@@ -58,14 +66,6 @@ pub fn paste_in(tab: BrowserTab, text: Str, button: Str) {
   tab.click("Paste a stock list")
   tab.type("Stock list", text.replace("|", "\t"))
   tab.click(button)
-}
-
-// A board with just these bins.
-pub fn board_of(bins: [Bin]) -> Board {
-  var board = Board()
-  for bin in bins { _ = board.add(bin) }
-  for sample in Board().sheets { board.remove(sample.id) }
-  board
 }
 
 // Bins of up to 20,000 pieces, from "Part 0" at A-0 onward.

@@ -3,8 +3,7 @@ import ./assumptions { Assumptions }
 import ./bin { Bin }
 import ./board { Hours }
 import ./helpers {
-  figures_in, board_of, board_with, open_board, stamped, to_hundredth, to_places, decimals_needed,
-  totals_on,
+  board_of, decimals_needed, figures_in, open_board, stamped, to_hundredth, to_places, totals_on,
 }
 import ./methods
 import ./samples { washers }
@@ -34,9 +33,7 @@ test "a total is rounded once, and isn't the sum of the rounded sheets" {
 test "a dozen of the dearest bins add up exactly" {
   bin = Bin { ..washers, quantity: 10_000_000, unit_value: 10_000, sealed_percent: 0 }
   rates = Assumptions { hand_error: 100, weighing_error: 100 }
-  var board = board_with(bin, Weights { minutes: 0, money: 10 }, rates)
-  for id in 1..5 { board.remove(id) }
-  for _ in 0..11 { _ = board.add(bin) }
+  board = board_of(List.filled(12, bin), Weights { minutes: 0, money: 10 }, rates)
   expect totals_on(open_board(board))
     == ["1,600,000.8", "$1,200,000,000,000.00", "0", "12,000,000,000,000.00"]
 }
@@ -153,7 +150,7 @@ test "of two like bins the first on the walk keeps its stamp, however the list i
 }
 
 test "the hours bind even when minutes have no weight" {
-  tab = open_board(board_with(washers, Weights { minutes: 0, packs: 0 }, Assumptions {}))
+  tab = open_board(board_of(samples.all, Weights { minutes: 0, packs: 0 }))
   expect totals_on(tab)[0] == "435.6"
   tab.type("Hours available", "2")
   expect orders(tab) == "Weigh* Count Count Trust* Tie:"
@@ -162,18 +159,14 @@ test "the hours bind even when minutes have no weight" {
 
 // Weighing takes 9.2 minutes and risks 19.05 pieces. Trusting now takes 25.0, and risks 42.6.
 test "a limit can lower the money at risk" {
-  var board = board_of([washers])
-  board.weights = Weights { minutes: 0, money: 0 }
-  board.assumptions = Assumptions { seconds_to_tally_pack: 60 }
-  board.hours = 0.2
+  rates = Assumptions { seconds_to_tally_pack: 60 }
+  board = board_of([washers], Weights { minutes: 0, money: 0 }, rates, hours: 0.2)
   expect open_board(board).texts(css(".changes"))
     == ["1 row differs from its stamp, with $0.94 less at risk than with no limit."]
 }
 
 test "a row that leaves out the slow part of a tie is marked" {
-  var board = board_of([washers])
-  board.weights = Weights { minutes: 0, money: 0, packs: 0 }
-  board.hours = 0.2
+  board = board_of([washers], Weights { minutes: 0, money: 0, packs: 0 }, hours: 0.2)
   expect open_board(board).texts(css(".crew .method, .to-fit"))
     == ["Tie: weigh against a sample or trust sealed packs", "To fit the hours"]
 }
@@ -184,10 +177,7 @@ test "under any limit, the totals are the sums of the planned columns on the bin
   hours: Hours,
 ) {
   set_time_limit(120s)
-  var board = board_of([bin, washers, bearings])
-  board.weights = weights
-  board.hours = hours
-  tab = open_board(board)
+  tab = open_board(board_of([bin, washers, bearings], weights, hours: hours))
 
   var sums: List<Figure> = [0, 0, 0, 0]
   for row, order in tab.texts(css(".crew .method")) {

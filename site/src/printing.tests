@@ -2,8 +2,7 @@
 import test_tabs { BrowserTab, css, open_tab, role, wait }
 import ./assumptions { Assumptions }
 import ./bin { Bin }
-import ./board { Board }
-import ./helpers { board_with, open_board, stamped }
+import ./helpers { board_of, open_board, samples_with, stamped }
 import ./samples { washers }
 import ./scores { Weights }
 
@@ -56,15 +55,14 @@ test "the count sheet and its assumptions fit on one page" {
 
 test "a sheet with five decimals fits on one page too" {
   bin = Bin { ..samples.all[2], quantity: 196, unit_value: 8.577 }
-  tab = open_board(board_with(bin, Weights {}, Assumptions {}))
+  tab = open_board(board_of(samples_with(bin)))
   print(tab)
   expect tab.texts(css(".score"))[0] == "91.61092" and fits_on_one_page(tab)
 }
 
 test "a long crew list is printed in full" {
   set_time_limit(120s)
-  var board = Board()
-  for number in 0..400 { _ = board.add(Bin { ..washers, name: "Bin {number}" }) }
+  board = board_of(samples.all + List.filled_by(400, at => Bin { ..washers, name: "Bin {at}" }))
   tab = open_board(board)
   wait(1s)
 
@@ -121,7 +119,7 @@ test "the longest entries aren't cut off" {
   }
 
   rates = Assumptions { seconds_per_piece: 3599.99, hand_error: 99.99, pieces_per_load: 10_000_000 }
-  tab = open_board(board_with(bin, Weights {}, rates))
+  tab = open_board(board_of(samples_with(bin), assumptions: rates))
   print(tab)
   expect tab.texts(css(".full-name")) == [bin.name] and not tab.is_visible(css("#item"))
   expect tab.texts(css(".full-location")) == [bin.location]

@@ -4,7 +4,7 @@ import ./bands { find_bands }
 import ./bin { Bin }
 import ./board { Board }
 import ./estimates { Tenths }
-import ./helpers { board_with, open_board, stamped }
+import ./helpers { board_of, open_board, samples_with, stamped }
 import ./methods { Method }
 import ./samples { washers }
 import ./scores { Weights }
@@ -155,7 +155,7 @@ test "any ruler names the winners that typing gives, in their places" (
   assumptions: Assumptions,
 ) {
   set_time_limit(120s)
-  board = board_with(bin, weights, assumptions)
+  board = board_of(samples_with(bin), weights, assumptions)
   expect_true_ruler(open_board(board), board)
 }
 
@@ -167,8 +167,8 @@ type Cost = (Tenths, Tenths)
 fn board_costing(count: Cost, weigh: Cost, trust: Cost) -> Board {
   seconds_to_open_pack = Hundredths.units(count.0.units * 600 / 500)
   bin = Bin { ..washers, quantity: 1000, pack_size: 1, sealed_percent: 50 }
-  board_with(
-    bin,
+  board_of(
+    samples_with(bin),
     Weights { minutes: 1, money: 1, packs: 0 },
     Assumptions {
       seconds_per_piece: 0,

@@ -1,9 +1,8 @@
 import json
 import sim
 import test_tabs { css, open_tab, role }
-import ./helpers { board_with }
+import ./helpers { board_of, samples_with }
 import ./samples { washers }
-import ./scores { Weights }
 
 with test_tabs
 
@@ -102,7 +101,8 @@ test "what the second version saved opens with no locations and no limit" {
 }
 
 test "a board that an earlier build saved is carried on from" {
-  earlier = board_with(Bin { ..washers, name: "Pins" }, Weights {}, Assumptions { sample_size: 7 })
+  pins = Bin { ..washers, name: "Pins" }
+  earlier = board_of(samples_with(pins), assumptions: Assumptions { sample_size: 7 })
   tab = open_tab("/")
   tab.store(:local, "board", json.encode(earlier))
   tab.reload()
@@ -128,7 +128,7 @@ test "any saved board is shown, or else there's a warning" (
   is_from_earlier_build: Bool,
 ) {
   set_time_limit(120s)
-  text = json.encode(board_with(bin, Weights {}, Assumptions {}))
+  text = json.encode(board_of(samples_with(bin)))
   tab = open_tab("/")
   tab.store(
     if is_from_earlier_build { :local } else { :unsent },
