@@ -23,13 +23,14 @@ test "a board reads back as it was saved" (board: Board) {
 
 test "a board from the first version keeps all its bins, even two that shared an id" {
   old_board = BoardV1 {
-    sheets: [Sheet { id: 5, bin: samples.all[1] }, Sheet { id: 5, bin: samples.all[2] }],
+    sheets: [Sheet { id: 5, bin: samples.washers }, Sheet { id: 5, bin: samples.bearings }],
     weights: Weights { packs: 9 },
     assumptions: Assumptions { sample_size: 7 },
     next_id: 5,
   }
 
   board = json.decode_saved<Board>(json.encode(old_board))
-  expect ids(board) == [0, 1] and board.sheets.map(sheet => sheet.bin) == samples.all[1..3]
+  expect ids(board) == [0, 1]
+  expect board.sheets.map(sheet => sheet.bin) == [samples.washers, samples.bearings]
   expect board.weights == old_board.weights and board.assumptions == old_board.assumptions
 }

@@ -6,7 +6,8 @@ import ./helpers { board_of }
 import ./samples { washers }
 import ./scores { Weights }
 
-// Tries every plan, and ranks them in the ticket's words. It shares no code with `choose`.
+// Tries every plan, and ranks them as README.md says: by the time over the limit, then by the total
+// score, and then bin by bin. It shares no code with `choose`.
 fn try_every_plan(stops: [Stop], hours: Hours?) -> List<Method> {
   var plans: List<List<Method>> = [[]]
   for _ in stops {

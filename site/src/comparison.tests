@@ -94,7 +94,7 @@ test "points worse is the difference between the scores as shown" {
 }
 
 // The exact scores are 215.768, 53.75425 and 53.841.
-test "a value that's only being tried is rounded too" {
+test "the parts and scores for a tried value are rounded" {
   tab = open_tab("/")
   tab.click("Try $0.157")
   expect column_of(tab, :count) == "170.00 3.77 42.00 215.77 162.02 points worse"
@@ -117,7 +117,7 @@ test "close scores get the fewest decimals that tell them apart, and other sheet
   expect tab.texts(css(".stamp")) == ["Tie", "Tie"]
 }
 
-test "so does a tried value, and so does paper, but the crew list keeps two" {
+test "close scores get more decimals for a tried value and on paper, but the totals keep two" {
   tab = open_tab("/")
   tab.click(role(:tab, "Ball bearings"))
   tab.click("Try $8.344")

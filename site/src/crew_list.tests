@@ -2,7 +2,7 @@ import test_tabs { css, open_tab, role }
 import ./assumptions { Assumptions, Percent, Seconds }
 import ./bin { Bin }
 import ./helpers { board_of, open_board, stamped }
-import ./samples
+import ./samples { bearings }
 import ./scores { Weights }
 import ./walking
 
@@ -74,7 +74,7 @@ test "after the assumptions change, each row agrees with the stamp on that bin's
   pack_error: Percent,
 ) {
   set_time_limit(120s)
-  board = board_of([first, second, samples.all[2]], weights, assumptions)
+  board = board_of([first, second, bearings], weights, assumptions)
   tab = open_board(board)
   tab.type(role(:field, "Time to count a piece"), "{seconds_per_piece}")
   tab.type(role(:field, "Error in a pack's label"), "{pack_error}")

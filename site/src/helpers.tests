@@ -61,6 +61,9 @@ pub fn stamped(tab: BrowserTab) -> List<Method> {
 // The crew list's minutes, money at risk, packs opened and score.
 pub fn totals_on(tab: BrowserTab) -> List<Text> { tab.texts(css(".total")) }
 
+// Those totals for the sample bins, with the default weights and assumptions.
+pub const sample_totals: List<Text> = ["40.9", "$18.14", "16", "286.31"]
+
 // A `|` in the text stands for a tab.
 pub fn paste_in(tab: BrowserTab, text: Str, button: Str) {
   tab.click("Paste a stock list")

@@ -136,7 +136,7 @@ fn expect_every_way_back(desk: Desk, steps: Int, hers: [Sheet]) {
   }
 }
 
-test "that holds for every order of up to four steps and their Undos" {
+test "in every run of up to four steps, an Undo spares later ones, and all give back her bins" {
   desk = desk_with([:nuts])
   expect_every_way_back(desk, 4, desk.board.sheets)
 }

@@ -1,5 +1,5 @@
 import test_tabs { BrowserTab, css, open_tab, role, wait }
-import ./helpers { board_of, open_board, paste_in, totals_on }
+import ./helpers { board_of, open_board, paste_in, sample_totals, totals_on }
 import ./samples
 
 with test_tabs
@@ -103,7 +103,7 @@ test "replacing all the bins twice, and undoing the older first, leaves no extra
   undo_oldest(tab)
   expect tab.texts(role(:tab)) == ["A-1 Hex nuts", "A-2 Hex nuts", "A-3 Hex nuts"]
   undo_oldest(tab)
-  expect items(tab) == sample_items() and totals_on(tab) == ["40.9", "$18.14", "16", "286.31"]
+  expect items(tab) == sample_items() and totals_on(tab) == sample_totals
 }
 
 test "a pasted bin that was removed stays gone when the paste and then the removal are undone" {
@@ -114,7 +114,7 @@ test "a pasted bin that was removed stays gone when the paste and then the remov
   for _ in 0..2 {
     undo_oldest(tab)
     expect items(tab) == sample_items() and tab.value("Item") == "Odd springs"
-    expect totals_on(tab) == ["40.9", "$18.14", "16", "286.31"]
+    expect totals_on(tab) == sample_totals
   }
 
   expect tab.count(css(".toast")) == 0
@@ -130,7 +130,7 @@ test "a paste and a return to the defaults are undone separately, in either orde
   is_paste_first = each(true, false)
   if is_paste_first {
     undo_oldest(tab)
-    expect totals_on(tab) == ["40.9", "$18.14", "16", "286.31"]
+    expect totals_on(tab) == sample_totals
   } else {
     tab.click(css(".toast:first-child button", text: "Undo"))
     expect totals_on(tab) == ["64.6", "$18.02", "17", "382.50"]

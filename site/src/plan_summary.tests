@@ -3,10 +3,11 @@ import ./assumptions { Assumptions }
 import ./bin { Bin }
 import ./board { Hours }
 import ./helpers {
-  board_of, decimals_needed, figures_in, open_board, stamped, to_hundredth, to_places, totals_on,
+  board_of, decimals_needed, figures_in, open_board, sample_totals, stamped, to_hundredth,
+  to_places, totals_on,
 }
 import ./methods
-import ./samples { washers }
+import ./samples { bearings, washers }
 import ./scores { Figure, Weights }
 
 with test_tabs
@@ -14,7 +15,7 @@ with test_tabs
 test "the samples' totals" {
   tab = open_tab("/")
   tab.set_printing(each(false, true))
-  expect totals_on(tab) == ["40.9", "$18.14", "16", "286.31"]
+  expect totals_on(tab) == sample_totals
   expect tab.texts(css(".duration")) == ["0 h 40.9 min"]
 }
 
@@ -107,8 +108,6 @@ test "hours that aren't valid leave the limit as it was" {
   tab.type("Hours available", "0.651")
   expect tab.has_text(css(".problem"), "Still using 0.65.") and totals_on(tab)[0] == "38.2"
 }
-
-const bearings = samples.all[2]
 
 test "the aisle's plan as the hours shrink, and after a reload" {
   tab = open_board(board_of([

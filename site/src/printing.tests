@@ -3,7 +3,7 @@ import test_tabs { BrowserTab, css, open_tab, role, wait }
 import ./assumptions { Assumptions }
 import ./bin { Bin }
 import ./helpers { board_of, open_board, samples_with, stamped }
-import ./samples { washers }
+import ./samples { bearings, washers }
 import ./scores { Weights }
 
 with test_tabs
@@ -54,7 +54,7 @@ test "the count sheet and its assumptions fit on one page" {
 }
 
 test "a sheet with five decimals fits on one page too" {
-  bin = Bin { ..samples.all[2], quantity: 196, unit_value: 8.577 }
+  bin = Bin { ..bearings, quantity: 196, unit_value: 8.577 }
   tab = open_board(board_of(samples_with(bin)))
   print(tab)
   expect tab.texts(css(".score"))[0] == "91.61092" and fits_on_one_page(tab)
@@ -83,7 +83,7 @@ test "a value that's only tried isn't printed, so the stamp agrees with the crew
   expect tab.texts(css(".crew .method")).first() == "Trust sealed packs"
 }
 
-test "the Print button drops a tried value too" {
+test "the Print button drops a tried value" {
   tab = open_tab("/")
   tab.click("Try $2.431")
   tab.click("Print the sheets")

@@ -9,11 +9,19 @@ pub const washers = Bin {
   sealed_percent: 90,
 }
 
+pub const bearings = Bin {
+  name: "Ball bearings",
+  quantity: 180,
+  unit_value: 12.5,
+  pack_size: 10,
+  sealed_percent: 85,
+}
+
 // Between them, they show each method winning, and a tie.
 pub const all: List<Bin> = [
   washers,
   Bin { name: "Flange nuts", quantity: 5000, unit_value: 0.22, pack_size: 200, sealed_percent: 80 },
-  Bin { name: "Ball bearings", quantity: 180, unit_value: 12.5, pack_size: 10, sealed_percent: 85 },
+  bearings,
   Bin {
     name: "Cable ties",
     quantity: 20_000,

@@ -1,10 +1,8 @@
 // Slips of the hand, which mustn't change what's saved.
 import test_tabs { BrowserTab, becomes_true, css, open_blank_tab, open_tab, role }
-import ./helpers { paste_in, totals_on }
+import ./helpers { paste_in, sample_totals, totals_on }
 
 with test_tabs
-
-const first_totals: List<Text> = ["40.9", "$18.14", "16", "286.31"]
 
 fn open_touch_screen(width: Int, height: Int) -> BrowserTab {
   tab = open_blank_tab()
@@ -28,9 +26,9 @@ test "a swipe up from a weight's slider only scrolls, and a tap there sets the w
   tab.finger_move(slider, 9.0, -238.0)
   tab.finger_up()
   expect becomes_true(1s, () => scrolled_by(tab) > before)
-  expect weights_on(tab) == ["4", "5", "2"] and totals_on(tab) == first_totals
+  expect weights_on(tab) == ["4", "5", "2"] and totals_on(tab) == sample_totals
   tab.reload()
-  expect weights_on(tab) == ["4", "5", "2"] and totals_on(tab) == first_totals
+  expect weights_on(tab) == ["4", "5", "2"] and totals_on(tab) == sample_totals
 
   tab.finger_down(slider, 9.0, 12.0)
   tab.finger_up()
@@ -114,7 +112,7 @@ test "a double click on the crew list opens that bin, and changes no weight" {
   tab.scroll_by(css("h1"), 0.0, 10_000.0)
   tab.double_click(role(:button, name))
   expect tab.value("Item") == name
-  expect weights_on(tab) == ["4", "5", "2"] and totals_on(tab) == first_totals
+  expect weights_on(tab) == ["4", "5", "2"] and totals_on(tab) == sample_totals
 }
 
 test "a double click on a button of the paste dialog does what one click does" {
