@@ -6,7 +6,7 @@ import ./helpers {
   board_of, decimals_needed, figures_in, open_board, samples_with, stamped, to_places, totals_on,
 }
 import ./samples { washers }
-import ./scores { Weights }
+import ./scores { Contest, Weights }
 
 with test_tabs
 
@@ -174,35 +174,6 @@ test "scores in the billions are shown in full, each on one line" {
   }
 }
 
-fn read_figure(text: Str) -> Figure {
-  Figure.read(text.replace(",", "")) else panic("not a figure")
-}
-
-test "the parts on screen add up to the scores on screen, and the lowest are stamped" (
-  bin: Bin,
-  weights: Weights,
-) {
-  set_time_limit(120s)
-  tab = open_tab("/")
-  tab.type("Rough quantity", "{bin.quantity}")
-  tab.type("Unit value", "{bin.unit_value}")
-  tab.type("Pack size", "{bin.pack_size}")
-  tab.type("Still sealed", "{bin.sealed_percent}")
-  tab.type("Weight of minutes spent", "{weights.minutes}")
-  tab.type("Weight of money at risk", "{weights.money}")
-  tab.type("Weight of packs opened", "{weights.packs}")
-
-  totals = tab.texts(css(".score")).map(text => read_figure(text))
-  typed = board_of(samples_with(bin), weights).contest(bin)
-  exact = Method.all.map(method => typed.score(method, bin.unit_value))
-  for i, method in Method.all {
-    expect totals[i] == to_places(exact[i], decimals_needed(exact))
-    column = "[data-method={method.name}]"
-    expect tab.texts(css("{column} .part")).sum(text => read_figure(text).units) == totals[i].units
-    expect tab.is_visible(css("{column} .stamp")) == (exact[i] == exact.min())
-  }
-}
-
 test "the weights are put in money" {
   tab = open_tab("/")
   expect tab.texts(css(".exchange"))
@@ -211,28 +182,29 @@ test "the weights are put in money" {
   expect tab.texts(css(".exchange")) == ["With money ignored, the unit value doesn't matter."]
 }
 
-test "all nine workings show the right figures, and multiply out to their parts" (
-  bin: Bin,
-  weights: Weights,
-  assumptions: Assumptions,
-) {
-  tab = open_board(board_of(samples_with(bin), weights, assumptions))
+// All nine workings show the right figures, and multiply out to their parts. Those add up to the
+// scores, and the lowest exact scores are stamped.
+fn expect_true_columns(tab: BrowserTab, bin: Bin, weights: Weights, assumptions: Assumptions) {
   workings = tab.texts(css(".working")).map(text => figures_in(text))
-  parts = tab.texts(css(".part")).map(text => read_figure(text))
-  totals = tab.texts(css(".score")).map(text => read_figure(text))
+  parts = tab.texts(css(".part")).flat_map(text => figures_in(text))
+  totals = tab.texts(css(".score")).flat_map(text => figures_in(text))
   outcomes = tab.texts(css(".outcome"))
   best = totals.min() else panic("there are no scores")
 
-  contest = board_of(samples_with(bin), weights, assumptions).contest(bin)
+  contest = Contest { estimates: Estimates(bin, assumptions), weights }
   places = decimals_needed(Method.all.map(method => contest.score(method, bin.unit_value)))
-  expect tab.texts(css(".part, .score")).all(text => text.cut('.').1?.size == places)
+  for text in tab.texts(css(".part, .score")) {
+    expect text.bytes.all(it => it is '0'..='9' | ',' | '.') and text.cut('.').1?.size == places
+  }
 
   var exact = List<Figure>()
   for i, method in Method.all {
-    cost = Estimates(bin, assumptions).get(method)
-    (minutes, pieces) = (read_figure("{cost.minutes}"), read_figure("{cost.pieces_at_risk}"))
-    (price, packs) = (read_figure("{bin.unit_value}"), Figure(cost.packs_opened))
+    cost = contest.estimates.get(method)
+    [minutes, pieces, price] = figures_in("{cost.minutes} {cost.pieces_at_risk} {bin.unit_value}")
+      else panic("those are three figures")
+    packs = Figure(cost.packs_opened)
     dollars = Figure.units(cost.pieces_at_risk.units * bin.unit_value.units)
+    exact.push(minutes * weights.minutes + dollars * weights.money + packs * weights.packs)
 
     expect workings[i] == [minutes, Figure(weights.minutes)]
     expect workings[i + 3] == [pieces, price, dollars, Figure(weights.money)]
@@ -243,9 +215,10 @@ test "all nine workings show the right figures, and multiply out to their parts"
       packs * weights.packs,
     ]
     expect totals[i] == parts[i] + parts[i + 3] + parts[i + 6]
-    exact.push(minutes * weights.minutes + dollars * weights.money + packs * weights.packs)
+    expect totals[i] == to_places(exact[i], places)
   }
 
+  expect stamped(tab) == Method.all.filter(method => exact[Int(method)] == exact.min())
   for i, points in exact {
     if points != exact.min() {
       expect figures_in(outcomes[i]) == [totals[i] - best]
@@ -254,4 +227,26 @@ test "all nine workings show the right figures, and multiply out to their parts"
         == if exact.count(it => it == points) > 1 { "Tie" } else { "Count this way" }
     }
   }
+}
+
+test "any saved sheet's workings multiply out, its parts add up and its lowest scores are stamped" (
+  bin: Bin,
+  weights: Weights,
+  assumptions: Assumptions,
+) {
+  tab = open_board(board_of(samples_with(bin), weights, assumptions))
+  expect_true_columns(tab, bin, weights, assumptions)
+}
+
+test "the columns follow any figures and weights that are typed in" (bin: Bin, weights: Weights) {
+  set_time_limit(120s)
+  tab = open_tab("/")
+  tab.type("Rough quantity", "{bin.quantity}")
+  tab.type("Unit value", "{bin.unit_value}")
+  tab.type("Pack size", "{bin.pack_size}")
+  tab.type("Still sealed", "{bin.sealed_percent}")
+  tab.type("Weight of minutes spent", "{weights.minutes}")
+  tab.type("Weight of money at risk", "{weights.money}")
+  tab.type("Weight of packs opened", "{weights.packs}")
+  expect_true_columns(tab, bin, weights, Assumptions {})
 }
