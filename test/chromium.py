@@ -1,10 +1,12 @@
 """What the scripts share: a real Chromium, and a server for the built site."""
+import contextlib
 import functools
 import http.server
 import json
 import os
 import signal
 import subprocess
+import tempfile
 import threading
 import time
 
@@ -67,9 +69,33 @@ class Browser:
         self.evaluate(f"field = document.querySelector({selector!r}); field.focus(); field.select()")
         self.call("Input.insertText", text=text)
 
+    def click(self, label):
+        buttons = "[...document.querySelectorAll('button')]"
+        self.evaluate(f"{buttons}.find(it => it.textContent == {label!r}).click()")
+        self.next_frame()
 
-def serve_site():
+    def resize(self, width, height=800):
+        self.call("Emulation.setDeviceMetricsOverride", width=width, height=height, deviceScaleFactor=1, mobile=False)
+        self.next_frame()
+
+
+@functools.cache
+def site_address():
+    """Serves the site just once, since what a browser saves belongs to one address."""
     files = functools.partial(http.server.SimpleHTTPRequestHandler, directory=os.environ["SITE"])
     server = http.server.ThreadingHTTPServer(("127.0.0.1", 0), files)
     threading.Thread(target=server.serve_forever, daemon=True).start()
     return f"http://127.0.0.1:{server.server_port}/"
+
+
+def new_profile():
+    return tempfile.TemporaryDirectory(ignore_cleanup_errors=True)
+
+
+@contextlib.contextmanager
+def open_page(profile=None, item="M6 washers"):
+    """Starts a browser, with nothing saved unless it's given a profile, and waits for this item's sheet."""
+    with new_profile() as fresh, Browser(profile or fresh) as browser:
+        browser.open(site_address())
+        browser.expect("window.item?.value", item)
+        yield browser

@@ -3,10 +3,9 @@
 
 Each control takes its turn under a lid, which the first half removes. A page test can't add one."""
 import json
-import tempfile
 import time
 
-from chromium import Browser, serve_site
+from chromium import open_page
 
 KINDS = "button, input, select, label > :first-child, [role=tab]"
 CONTROLS = f"[...document.querySelectorAll({KINDS!r})].filter(it => it.checkVisibility())"
@@ -62,14 +61,10 @@ class Hand:
         return x, y
 
 
-address = serve_site()
-
 for is_finger in [False, True]:
-    with tempfile.TemporaryDirectory(ignore_cleanup_errors=True) as profile, Browser(profile) as browser:
-        browser.open(address)
-        browser.call("Emulation.setDeviceMetricsOverride", width=768, height=1024, deviceScaleFactor=1, mobile=False)
+    with open_page() as browser:
         browser.call("Emulation.setTouchEmulationEnabled", enabled=is_finger)
-        browser.expect("window.item?.value", "M6 washers")
+        browser.resize(768, 1024)
         hand = Hand(browser, is_finger)
 
         # A tried value brings out two more buttons.

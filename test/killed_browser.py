@@ -1,22 +1,16 @@
 #!/usr/bin/env python3
 """What was typed is still there after the browser is killed. A page test can't kill one."""
-import tempfile
 import time
 
-from chromium import Browser, serve_site
+from chromium import new_profile, open_page
 
-address = serve_site()
-
-with tempfile.TemporaryDirectory(ignore_cleanup_errors=True) as profile:
-    with Browser(profile) as browser:
-        browser.open(address)
-        browser.expect("window.item?.value", "M6 washers")
-
+with new_profile() as profile:
+    with open_page(profile) as browser:
         # Chromium puts a site's first save on disk within seconds, and holds later ones back.
         for name in ["Rivets", "Split pins"]:
             browser.type("#item", name)
             time.sleep(7)
 
-    with Browser(profile) as browser:
-        browser.open(address)
-        browser.expect("window.item?.value", "Split pins")
+    # This fails unless the page opens with the last name that was typed.
+    with open_page(profile, item="Split pins"):
+        pass

@@ -2,10 +2,9 @@
 """Plans 500 bins for 200 hours in the built page, and prints while a plan is still on its way.
 
 The times are only reported, since they depend on the machine."""
-import tempfile
 import time
 
-from chromium import Browser, serve_site
+from chromium import open_page
 
 HOURS = "[aria-label='Hours available']"
 IS_OUTDATED = "!!document.querySelector('.outdated')"
@@ -17,22 +16,14 @@ STOCK = "\n".join(
 )
 
 
-def click(browser, label):
-    buttons = "[...document.querySelectorAll('button')]"
-    browser.evaluate(f"{buttons}.find(it => it.textContent == {label!r}).click()")
-    browser.next_frame()
-
-
 def minutes_in(totals):
     return float(totals.split()[0].replace(",", ""))
 
 
-with tempfile.TemporaryDirectory(ignore_cleanup_errors=True) as profile, Browser(profile) as browser:
-    browser.open(serve_site())
-    browser.expect("window.item?.value", "M6 washers")
-    click(browser, "Paste a stock list")
+with open_page() as browser:
+    browser.click("Paste a stock list")
     browser.type("textarea", STOCK)
-    click(browser, "Replace all bins")
+    browser.click("Replace all bins")
     browser.expect("document.querySelectorAll('.crew .item').length", 500)
 
     for selector, text in [

@@ -1,9 +1,8 @@
 #!/usr/bin/env python3
 """Long figures stay whole in a narrow window. A page test can't see where a line breaks."""
 import re
-import tempfile
 
-from chromium import Browser, serve_site
+from chromium import open_page
 
 # The text of each match, with a newline wherever it goes on to another line.
 LINES = """(selector => [...document.querySelectorAll(selector)].map(element => {
@@ -51,11 +50,6 @@ def texts(browser, selector):
     return browser.evaluate(f"{LINES}({selector!r})").split("|")
 
 
-def resize(browser, width):
-    browser.call("Emulation.setDeviceMetricsOverride", width=width, height=800, deviceScaleFactor=1, mobile=False)
-    browser.next_frame()
-
-
 def enter(browser, entries):
     for label, text in entries.items():
         browser.type(f'[aria-label="{label}"]', text)
@@ -73,7 +67,7 @@ def set_weights(browser, weights):
 def expect_whole_figures(browser):
     for media, width in [("screen", width) for width in WIDTHS] + [("print", 703)]:
         browser.call("Emulation.setEmulatedMedia", media=media)
-        resize(browser, width)
+        browser.resize(width)
 
         # No figure anywhere breaks, except that a working's may after a comma or its point.
         broken = re.findall(r"\S*[$\d]\n[,.]?\d\S*", " ".join(texts(browser, PROSE)))
@@ -84,15 +78,13 @@ def expect_whole_figures(browser):
     browser.call("Emulation.setEmulatedMedia", media="screen")
 
 
-with tempfile.TemporaryDirectory(ignore_cleanup_errors=True) as profile, Browser(profile) as browser:
-    browser.open(serve_site())
-    browser.expect("window.item?.value", "M6 washers")
+with open_page() as browser:
     browser.evaluate("document.querySelectorAll('[role=tab]')[2].click()")
     browser.expect("window.item.value", "Ball bearings")
 
     enter(browser, {"Rough quantity": "9,999,999", "Unit value": "9,999.999"})
     for width in [390, 320]:
-        resize(browser, width)
+        browser.resize(width)
         worse = [text.split()[0] for text in texts(browser, ".outcome small")]
         assert worse == ["2,996,111,929.20", "7,646,306,905.80"], f"at {width}: {worse}"
         for text in texts(browser, ".working"):

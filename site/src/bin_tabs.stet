@@ -46,7 +46,8 @@ pub view BinTabs() {
         class="small"
         disabled={@ids.size == 1}
         on.click={
-          // The second half of a double click would remove the next bin too.
+          // Both halves of a double click land on this button, so slips.stet lets the second
+          // through. By then another bin is open, which it would remove too.
           if event.click_count <= 1 { remove_open_sheet() }
         }
       >

@@ -28,7 +28,10 @@ pub view Ruler() {
     <div
       class="wood"
       role="presentation"
-      on.click={if event.click_count > 0 { slide_to(step_at(100.0 * event.x / event.width)) }}
+      on.click={
+        // A click that no pointer made, such as a script's, has no count and no place on the ruler.
+        if event.click_count > 0 { slide_to(step_at(100.0 * event.x / event.width)) }
+      }
     >
       <Ticks/>
       for i, stretch in @stretches key i { <Band stretch={stretch}/> }

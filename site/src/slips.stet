@@ -1,4 +1,6 @@
-// Stops slips of the hand anywhere on the page, before a control hears of them.
+// Stops slips of the hand anywhere on the page, before a control hears of them. A slip that only
+// one control can tell from a meant press is left to that control: a swipe to slider.stet, and a
+// double click on "Remove bin" to bin_tabs.stet.
 import browser
 
 // A tap on a slider makes no click, so the browser's count of clicks can't be used for a finger.
@@ -28,11 +30,28 @@ fn keep_undo_in_its_box() {
   })
 }
 
-// Stet drops such a press's click, but by then it has moved a slider or taken the cursor.
+// The first half of a double click or tap can bring another control under the second. Stet drops
+// that stray press's click, but by then it has moved a slider or taken the cursor. So a press is
+// judged as it goes down, and its later events follow that verdict.
 fn drop_stray_presses() {
-  document.on_mousedown(event => begin_press(event, is_repeat: event.detail > 1), capture: true)
+  watch_the_mouse()
+  watch_fingers()
+}
+
+fn watch_the_mouse() {
+  document.on_mousedown(event => {
+    // The press has to be judged first, or it would be dropped on the verdict for the one before.
+    judge_press(event, is_repeat: event.detail > 1)
+    drop_if_stray(event)
+  }, capture: true)
+
+  document.on_click(event => drop_if_stray(event), capture: true)
+}
+
+// A pen counts as a finger. The browser sends these events in the order that they're listed.
+fn watch_fingers() {
   document.on_pointerdown(event => {
-    if event.pointer_type != "mouse" { begin_press(event, is_repeat: follows_tap(event)) }
+    if event.pointer_type != "mouse" { judge_press(event, is_repeat: follows_tap(event)) }
   }, capture: true)
 
   document.on_pointerup(event => {
@@ -40,9 +59,6 @@ fn drop_stray_presses() {
       @last_tap = Tap { x: event.client_x, y: event.client_y, time_stamp: event.time_stamp }
     }
   }, capture: true)
-
-  document.on_mousedown(event => drop_if_stray(event), capture: true)
-  document.on_click(event => drop_if_stray(event), capture: true)
 
   // This stops a tap from becoming a click.
   document.on_touchend(event => if @is_stray and event.cancelable { event.prevent_default() })
@@ -54,7 +70,7 @@ fn follows_tap(event: browser.PointerEvent) -> Bool {
     and max((event.client_x - tap.x).abs(), (event.client_y - tap.y).abs()) < double_tap_pixels
 }
 
-fn begin_press(event: Event, is_repeat: Bool = false) {
+fn judge_press(event: Event, is_repeat: Bool) {
   target = event.target_element else return
   control = target.closest("button, input, label, [role=tab]") else target
   if not is_repeat { @first_pressed = control }
