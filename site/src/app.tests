@@ -1,9 +1,32 @@
 import test_tabs { css, open_tab, wait }
 import ./assumptions { Assumptions }
 import ./bin { Bin }
-import ./helpers { board_of, open_board, samples_with }
+import ./helpers { board_of, open_board, paste_in, samples_with, stamped, totals_on }
 
 with test_tabs
+
+const example_list = """
+  Location|Item|Quantity|Unit value|Pack size|Still sealed
+  A-1|Hex nuts|2400|0.20|100|90
+  A-2|Brass inserts|2400|3.00|100|90
+  A-3|Ball bearings|180|12.50|10|85
+  """
+
+test "the example in README.md works as shown" {
+  tab = open_tab("/")
+  paste_in(tab, example_list, "Replace all bins")
+  expect tab.value("Item") == "Hex nuts" and stamped(tab) == [:weigh]
+  expect tab.texts(css(".score")) == ["216.80", "57.85", "63.00"]
+  expect tab.texts(css(".mark")) == ["Weigh from $0.157", "Count all from $2.431"]
+  expect totals_on(tab)[..2] == ["61.6", "$22.71"]
+
+  tab.type("Hours available", "1")
+  expect totals_on(tab)[..2] == ["57.5", "$27.42"] and tab.is_visible("2.5 minutes to spare")
+  expect tab.texts(css(".crew :is(.location, .item, .method, .to-fit)")).join("|")
+    == "A-1|Hex nuts|Trust sealed packs|To fit the hours"
+      + "|A-2|Brass inserts|Count every piece"
+      + "|A-3|Ball bearings|Count every piece"
+}
 
 test "the largest bin is scored exactly, and fits the window" {
   set_time_limit(120s)
